@@ -1,0 +1,51 @@
+// The players who are connected, and what each has yet to be sent.
+import shared_state { Table, Tx, Visitor }
+import tasks
+
+const max_outbox_size = 64 << 10  // A player who falls further behind than this is disconnected.
+const output_added = tasks.Notify.new()
+
+// If `is_last` is set, the connection ends once the text has been sent.
+pub data Outbox { text: Text = "", is_last: Bool = false }
+
+pub type Crew { outboxes: Table<Text, Outbox> = Table() }
+
+pub fn Crew.new() -> Crew { Crew {} }
+
+pub fn Crew.visit_tables(edit self, edit visitor: Visitor) { @outboxes.visit(edit visitor) }
+
+// What wakes this player's connection when there's something to send.
+pub fn output_for(name: Str) -> tasks.Notify { output_added.derive_from_text(name) }
+
+// Returns false if the name is taken.
+pub fn Crew.add(edit self, name: Str) -> Bool {
+  if @outboxes.has(name) { return false }
+  @outboxes.put(name, Outbox {})
+  true
+}
+
+pub fn Crew.remove(edit self, name: Str) { @outboxes.remove(name) }
+
+pub fn Crew.tell(edit self, edit tx: Tx, name: Str, message: Str) {
+  edit outbox = @outboxes.at_to_edit(name)
+  if outbox.is_last { return }
+  outbox.is_last = outbox.text.size + message.size > max_outbox_size
+  outbox.text.add(if outbox.is_last { "You fell too far behind. Goodbye." } else { message })
+  outbox.text.push('\n')
+  tx.wake_all(output_for(name))
+}
+
+pub fn Crew.tell_everyone(edit self, edit tx: Tx, message: Str) {
+  for name in @outboxes.keys() { @tell(edit tx, name, message) }
+}
+
+pub fn Crew.has_output(self, name: Str) -> Bool { @outboxes.at(name).text != "" }
+
+pub fn Crew.take_outbox(edit self, name: Str) -> Outbox {
+  replace(edit @outboxes.at_to_edit(name), Outbox {})
+}
+
+pub fn Crew.say_goodbye(edit self, edit tx: Tx, name: Str) {
+  @tell(edit tx, name, "Good night.")
+  @outboxes.at_to_edit(name).is_last = true
+}

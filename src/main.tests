@@ -1,0 +1,75 @@
+// These tests run the real main on a simulated network and clock, so a wait takes no time and a
+// race can be repeated.
+import tasks
+import server/scenarios { checkpoint, close, send_sigterm, write_bytes }
+
+fn with_server(scenario: fn()) {
+  scenarios.run(main, settings: ["--listen", "127.0.0.1:8090"], scenario)
+}
+
+// Sends text on the named connection, which stays open, and returns what arrives at once.
+fn send(connection: Str, text: Str) -> Text {
+  write_bytes(connection, text, 200ms).bytes().utf8_lossy()
+}
+
+fn receive(connection: Str) -> Text { send(connection, "") }
+
+// Connects each player under their own name, and skips the greetings.
+fn clock_in(names: [Text]) {
+  for name in names {
+    expect send(name, "{name}\n").contains("* {name} clocks in.\n")
+  }
+
+  for name in names { _ = receive(name) }
+}
+
+test "players hear each other come, talk and go" with scenarios {
+  with_server(() => {
+    clock_in(["ann", "bob"])
+    expect send("ann", "SAY Mind the Gap\r\n") == "<ann> Mind the Gap\n"
+    expect receive("bob") == "<ann> Mind the Gap\n"
+
+    reply = write_bytes("ann", "quit\n", 1s)
+    expect reply.bytes() == "Good night.\n"
+    expect reply.is_closed()
+    expect receive("bob") == "* ann clocks out.\n"
+  })
+}
+
+test "a bad name is asked for again, and a name is free once its player has gone" with scenarios {
+  with_server(() => {
+    clock_in(["ann"])
+    expect send("other", "a b\n").ends_with("letters or digits.\nWhat's your name?\n")
+    expect send("other", "ANN\n") == "? That name is taken.\nWhat's your name?\n"
+    close("ann")
+    _ = receive("other")
+    expect send("other", "ann\n").contains("* ann clocks in.\n")
+  })
+}
+
+test "of the clients that ask for one name at once, one gets it" with scenarios {
+  with_server(() => {
+    replies = simulate(only: [], () => tasks.map_index(3, i => send("client-{i}", "ann\n")))
+    expect replies.count(reply => reply.contains("* ann clocks in.")) == 1
+    expect replies.count(reply => reply.contains("That name is taken.")) == 2
+  })
+}
+
+test "a control character reaches nobody, and an overlong line ends its connection" with scenarios {
+  with_server(() => {
+    clock_in(["ann", "bob"])
+    expect send("ann", "say \u{1b}[2J\n") == "? That line has a control character in it.\n"
+    expect send("ann", "say {"z".repeat(400)}\n") == "That line is too long. Goodbye.\n"
+    expect receive("bob") == "* ann clocks out.\n"
+  })
+}
+
+test "a shutdown doesn't wait for an idle player" with scenarios {
+  with_server(() => {
+    clock_in(["ann"])
+    since = checkpoint()
+    send_sigterm()
+    expect since.exit_codes() == [0]
+    expect checkpoint().at - since.at < 1000
+  })
+}

@@ -1,0 +1,86 @@
+// Handles one connection: it asks for a name, and then passes lines in and messages out.
+import net
+import shared_state
+import tasks
+import server/listener
+import ./command { Refusal }
+import ./crew
+import ./game { Shared }
+
+const max_line_size = 400
+
+// Far faster than anyone types, but it keeps one client from flooding the others' outboxes.
+const pause_between_lines = 20ms
+
+pub const options: listener.Options = listener.Options {
+  shutdown_timeout: 4s,
+  files_per_connection: 0,
+  memory_per_connection: 160 << 10,
+  limits: tasks.Limits { cpu: :per_slice(10s), memory: 4 << 20 },
+}
+
+// However the connection ends, even in a panic, its Player is dropped, which frees the name.
+unique type Player { name: Text } cleanup leave(name)
+
+fn leave(name: Str) {
+  shared_state.change(Shared, (state, tx) => state.leave(edit tx, name))
+}
+
+pub fn handle_connection(edit connection: listener.Connection) {
+  connection.send("DON'T WAKE THE SLEEPWALKER\n")
+  player = clock_in(edit connection)
+  connection.idle_timeout = forever  // A player may only watch. TCP keepalive drops a dead one.
+  loop {
+    outbox = shared_state.change(Shared, (state, _) => state.crew.take_outbox(player.name))
+    connection.send(outbox.text)
+    if outbox.is_last { return }
+
+    connection.mark_idle()
+    line = connection.read_line_or(
+      max_line_size,
+      crew.output_for(player.name),
+      () => shared_state.read(Shared, state => state.crew.has_output(player.name)),
+    ) else continue
+
+    run_line(player.name, line)
+    connection.flush()
+    _ = tasks.sleep(pause_between_lines)
+  }
+}
+
+fn clock_in(edit connection: listener.Connection) -> Player {
+  loop {
+    connection.send("What's your name?\n")
+    connection.mark_idle()
+    line = connection.read_line(max_line_size)
+    return join(line) catch refusal {
+      connection.send("? {refusal.reason}\n")
+      continue
+    }
+  }
+}
+
+fn join(line: [u8]) -> Player fails Refusal {
+  name = command.parse_name(line)
+  shared_state.change(Shared, (state, tx) => state.join(edit tx, name))
+  Player { name }
+}
+
+fn run_line(name: Str, line: [u8]) {
+  {
+    parsed = command.parse(line)
+    shared_state.change(Shared, (state, tx) => state.run(edit tx, name, parsed))
+  } catch refusal {
+    shared_state.change(Shared, (state, tx) => state.crew.tell(edit tx, name, "? {refusal.reason}"))
+  }
+}
+
+// The listener calls this whenever a connection ends, unless handle_connection returned normally.
+pub fn send_goodbye(socket: net.Conn, reason: listener.EndReason) {
+  match reason {
+    :full => _ = Net.write(socket, "The site is full. Try again later.\n")
+    :draining => _ = Net.write(socket, "The site is closing. Good night.\n")
+    :too_long => _ = Net.write(socket, "That line is too long. Goodbye.\n")
+    :idle | :stopped(_) | :closed | :aborted => {}
+  }
+}
