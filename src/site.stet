@@ -1,0 +1,171 @@
+// What stands where, and how sleepers walk on it. Only this module can move anything, so its claims
+// hold for the whole game.
+import ./girder { Girder, Offset }
+import ./space { Heading, Level, Square, Zone }
+
+const sky = space.top_level + 1  // This is as high as a sleeper on the top level reaches.
+
+pub type FixtureKind = column | bed(Level)
+
+pub data Fixture { kind: FixtureKind, square: Square } where square.is_on_site()
+
+pub fn Fixture.zone(self) -> Zone {
+  match @kind {
+    :column => Zone.upright(@square, 1, sky)
+    :bed(level) => Zone.at(@square, level)
+  }
+}
+
+// Where someone stands. It's a spot on a girder and not a square, so they go wherever that goes.
+pub data Footing { girder: Size, offset: Offset }
+
+pub data Sleeper { id: Size, footing: Footing, heading: Heading }
+
+pub type Site {
+  pub readonly girders: List<Girder>,
+  pub readonly fixtures: List<Fixture>,
+  pub readonly sleepers: List<Sleeper> = [],  // in the order that they arrived
+}
+  // Nobody stands on thin air.
+  claim every sleeper in @sleepers { is_footing(@girders, sleeper.footing) }
+  // Nobody is inside a girder or a fixture, or on the same spot as someone else.
+  claim every sleeper in @sleepers {
+    is_footing(@girders, sleeper.footing)
+      and is_open(
+        @girders,
+        @fixtures,
+        body(@girders[sleeper.footing.girder], sleeper.footing.offset),
+      )
+  }
+  claim every i in 0..@sleepers.size, j in 0..i { @sleepers[i].footing != @sleepers[j].footing }
+  // No girder is inside another, or inside a fixture.
+  claim is_sound(@girders, @fixtures)
+
+fn is_footing(girders: [Girder], footing: Footing) -> Bool {
+  footing.girder < girders.size
+    and -girders[footing.girder].arm <= footing.offset <= girders[footing.girder].arm
+}
+
+// A sleeper fills the level above the girder that they stand on.
+fn body(girder: Girder, offset: Offset) -> Zone { Zone.at(girder.square(offset), girder.level + 1) }
+
+fn is_open(girders: [Girder], fixtures: [Fixture], zone: Zone) -> Bool {
+  girders.all(girder => not girder.zone().touches(zone))
+    and fixtures.all(fixture => not fixture.zone().touches(zone))
+}
+
+fn is_sound(girders: [Girder], fixtures: [Fixture]) -> Bool {
+  every i in 0..girders.size {
+    every j in 0..girders.size { i == j or not girders[i].zone().touches(girders[j].zone()) }
+      and fixtures.all(fixture => not fixture.zone().touches(girders[i].zone()))
+  }
+}
+
+pub fn Site.new(take girders: List<Girder>, take fixtures: List<Fixture>) -> Site {
+  require is_sound(girders, fixtures)
+
+  Site { girders, fixtures }
+}
+
+pub fn Site.square(self, footing: Footing) -> Square {
+  @girders[footing.girder].square(footing.offset)
+}
+
+pub fn Site.level(self, footing: Footing) -> Level { @girders[footing.girder].level }
+
+fn Site.body_at(self, footing: Footing) -> Zone { body(@girders[footing.girder], footing.offset) }
+
+fn Site.has_room(self, zone: Zone) -> Bool {
+  is_open(@girders, @fixtures, zone)
+    and @sleepers.all(sleeper => not @body_at(sleeper.footing).touches(zone))
+}
+
+// Returns false if someone or something is in the doorway.
+pub fn Site.admit(edit self, sleeper: Sleeper) -> Bool {
+  require is_footing(@girders, sleeper.footing)
+  claim @sleepers == if result { old @sleepers + [sleeper] } else { old @sleepers }
+
+  if not @has_room(@body_at(sleeper.footing)) { return false }
+  @sleepers.push(sleeper)
+  true
+}
+
+pub type Step = walks(Footing) | bumps | goes_to_bed | falls
+
+fn Site.next_step(self, sleeper: Sleeper) -> Step {
+  underfoot = @girders[sleeper.footing.girder]
+  here = @square(sleeper.footing)
+  ahead = here.moved(sleeper.heading)
+  if not @has_room(Zone.at(ahead, underfoot.level + 1)) { return :bumps }
+
+  for index, other in @girders {
+    if other.level != underfoot.level { continue }
+    offset = other.offset_of(ahead) else continue
+    if index == sleeper.footing.girder or underfoot.meets(other, here, sleeper.heading) {
+      return :walks(Footing { girder: index, offset })
+    }
+
+    return :bumps
+  }
+
+  is_bed =
+    @fixtures.any(fixture => fixture.square == ahead and fixture.kind == :bed(underfoot.level))
+  if is_bed { :goes_to_bed } else { :falls }
+}
+
+// Has one sleeper take a step. If it's into a bed or the air, they leave the site.
+pub fn Site.walk(edit self, index: Size) -> Step {
+  spec before = old self
+  spec walker = before.sleepers[index]
+  spec ahead = before.square(walker.footing).moved(walker.heading)
+  spec level = before.level(walker.footing)
+
+  claim @girders == before.girders and @fixtures == before.fixtures
+
+  // Only a bump turns them, and nobody else is affected.
+  claim match result {
+    :walks(footing) => before.is_changed_to(@sleepers, index, Sleeper { ..walker, footing })
+    :bumps =>
+      before.is_changed_to(@sleepers, index, Sleeper { ..walker, heading: walker.heading.right() })
+    :goes_to_bed | :falls => @sleepers == before.sleepers[..index] + before.sleepers[index + 1..]
+  }
+
+  // They go one square straight ahead, and never up or down.
+  claim if result is :walks(footing) { @square(footing) == ahead and @level(footing) == level }
+
+  // They cross only from an end to an end.
+  claim if result is :walks(footing) and footing.girder != walker.footing.girder {
+    before.is_at_end(walker.footing) and before.is_at_end(footing)
+  }
+
+  // They bump only if something is there, and fall only if no girder is.
+  claim if result is :bumps {
+    before.has_girder_at(ahead, level) or not before.has_room(Zone.at(ahead, level + 1))
+  }
+
+  claim if result is :falls { not before.has_girder_at(ahead, level) }
+  claim if result is :goes_to_bed { @fixtures.has(Fixture { kind: :bed(level), square: ahead }) }
+
+  step = @next_step(@sleepers[index])
+  match step {
+    :walks(footing) => @sleepers[index].footing = footing
+    :bumps => @sleepers[index].heading = @sleepers[index].heading.right()
+    :goes_to_bed | :falls => _ = @sleepers.remove(index)
+  }
+
+  step
+}
+
+spec fn Site.is_changed_to(self, sleepers: [Sleeper], index: Int, changed: Sleeper) -> Bool {
+  sleepers.size == @sleepers.size and every i in 0..sleepers.size {
+    sleepers[i] == if i == index { changed } else { @sleepers[i] }
+  }
+}
+
+spec fn Site.is_at_end(self, footing: Footing) -> Bool {
+  footing.offset.abs() == @girders[footing.girder].arm
+}
+
+spec fn Site.has_girder_at(self, square: Square, level: Int) -> Bool {
+  any girder in @girders { girder.zone().holds(square.x, square.y, level) }
+}

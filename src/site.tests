@@ -1,0 +1,76 @@
+fn at(name: Str) -> Square { Square.from_name(name) else panic("not a square") }
+
+fn girder_at(middle: Str, level: Level, facing: Heading) -> Girder {
+  Girder { middle: at(middle), level, facing }
+}
+
+fn Site.place(edit self, girder: Size, offset: Offset, heading: Heading) {
+  expect @admit(Sleeper { id: @sleepers.size, footing: Footing { girder, offset }, heading })
+}
+
+// A sleeper stands at f5 on level 3, on the east end of a girder, and takes a step.
+fn step_toward(
+  heading: Heading,
+  take others: List<Girder>,
+  take fixtures: List<Fixture> = [],
+) -> Step {
+  others.insert(0, girder_at("e5", 3, :east))
+  var site = Site(others, fixtures)
+  site.place(0, 1, heading)
+  site.walk(0)
+}
+
+test "a sleeper walks straight along a girder and off its end" {
+  var site = Site([girder_at("e5", 3, :west)], [])
+  site.place(0, 1, :east)
+  for square in ["e5", "f5"] {
+    expect site.walk(0) is :walks(_)
+    expect site.square(site.sleepers[0].footing) == at(square)
+  }
+
+  expect site.walk(0) == :falls
+  expect site.sleepers.is_empty()
+}
+
+test "ends meet in a line or at a corner" {
+  expect step_toward(:east, [girder_at("h5", 3, :east)])
+    == :walks(Footing { girder: 1, offset: -1 })
+  expect step_toward(:east, [girder_at("g6", 3, :north)])
+    == :walks(Footing { girder: 1, offset: 1 })
+  expect step_toward(:south, [girder_at("f7", 3, :north)])
+    == :walks(Footing { girder: 1, offset: 1 })
+}
+
+test "ends don't meet in a T, side by side, across a gap or at different heights" {
+  expect step_toward(:east, [girder_at("g5", 3, :north)]) == :bumps
+  expect step_toward(:south, [girder_at("g6", 3, :east)]) == :bumps
+  expect step_toward(:east, [girder_at("i5", 3, :east)]) == :falls
+  expect step_toward(:east, [girder_at("h5", 4, :east)]) == :bumps
+  expect step_toward(:east, [girder_at("h5", each(1, 2, 5), :east)]) == :falls
+}
+
+test "a bed takes a sleeper only from its own level" {
+  (level, step) = each((3, Step.goes_to_bed), (4, Step.bumps), (2, Step.falls))
+  expect step_toward(:east, [], [Fixture { kind: :bed(level), square: at("g5") }]) == step
+}
+
+test "a sleeper turns right at a column, and stays where they are" {
+  var site = Site([girder_at("e5", 3, :east)], [Fixture { kind: :column, square: at("g5") }])
+  site.place(0, 1, :east)
+  expect site.walk(0) == :bumps
+  expect site.sleepers[0].heading == :south
+  expect site.square(site.sleepers[0].footing) == at("f5")
+}
+
+test "sleepers bump into each other, and can't share a doorway" {
+  var site = Site([girder_at("e5", 3, :east)], [])
+  site.place(0, 0, :east)
+  site.place(0, 1, :west)
+  expect site.walk(0) == :bumps
+  expect site.walk(1) == :bumps
+  expect not site.admit(Sleeper {
+    id: 2,
+    footing: Footing { girder: 0, offset: 0 },
+    heading: :east,
+  })
+}
