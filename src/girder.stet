@@ -11,7 +11,8 @@ pub data Girder {
   middle: Square,
   level: Level,
   facing: Heading,
-  arm: Arm = 1,  // how many squares it reaches on each side of its middle
+  arm: Arm = 1,           // how many squares it reaches on each side of its middle
+  is_load: Bool = false,  // A load hangs by its middle from a crane. Other girders are bolted in.
 } where middle.is_on_site()
 
 pub fn Girder.square(self, offset: Offset) -> Square { @middle.moved(@facing, offset) }
@@ -44,4 +45,34 @@ pub fn Girder.meets(self, other: Girder, square: Square, heading: Heading) -> Bo
     and @is_end(square)
     and other.is_end(square.moved(heading))
     and (@runs(heading) or other.runs(heading))
+}
+
+// A load's cable runs straight up from its middle.
+pub fn Girder.cable(self) -> Zone { Zone.upright(@middle, @level + 1, space.sky) }
+
+pub fn Girder.has_cable_in(self, zone: Zone) -> Bool { @is_load and @cable().touches(zone) }
+
+pub type Motion = slide_to(Square) | up | down | turn_left | turn_right
+
+// The way that something on a girder points after the motion.
+pub fn Motion.turned(self, heading: Heading) -> Heading {
+  match self {
+    :turn_left => heading.left()
+    :turn_right => heading.right()
+    :slide_to(_) | :up | :down => heading
+  }
+}
+
+// Returns none if the girder would leave the site.
+pub fn Girder.after(self, motion: Motion) -> Girder? {
+  middle = if motion is :slide_to(square) { square } else { @middle }
+  level = match motion {
+    :up => @level + 1
+    :down => @level - 1
+    :slide_to(_) | :turn_left | :turn_right => @level
+  }
+
+  if not middle.is_on_site() { return none }
+  moved = Girder { ..self, middle, level: try Level.of(level), facing: motion.turned(@facing) }
+  if moved.zone().is_on_site() { moved } else { none }
 }

@@ -1,9 +1,7 @@
-// What stands where, and how sleepers walk on it. Only this module can move anything, so its claims
-// hold for the whole game.
-import ./girder { Girder, Offset }
+// What stands where, and how sleepers walk and how loads move. Only this module can move anything,
+// so its claims hold for the whole game.
+import ./girder { Girder, Motion, Offset }
 import ./space { Heading, Level, Square, Zone }
-
-const sky = space.top_level + 1  // This is as high as a sleeper on the top level reaches.
 
 pub type FixtureKind = column | bed(Level)
 
@@ -11,7 +9,7 @@ pub data Fixture { kind: FixtureKind, square: Square } where square.is_on_site()
 
 pub fn Fixture.zone(self) -> Zone {
   match @kind {
-    :column => Zone.upright(@square, 1, sky)
+    :column => Zone.upright(@square, 1, space.sky)
     :bed(level) => Zone.at(@square, level)
   }
 }
@@ -38,7 +36,7 @@ pub type Site {
       )
   }
   claim every i in 0..@sleepers.size, j in 0..i { @sleepers[i].footing != @sleepers[j].footing }
-  // No girder is inside another, or inside a fixture.
+  // No girder or cable is inside another girder, or inside a fixture.
   claim is_sound(@girders, @fixtures)
 
 fn is_footing(girders: [Girder], footing: Footing) -> Bool {
@@ -56,9 +54,13 @@ fn is_open(girders: [Girder], fixtures: [Fixture], zone: Zone) -> Bool {
 
 fn is_sound(girders: [Girder], fixtures: [Fixture]) -> Bool {
   every i in 0..girders.size {
-    every j in 0..girders.size { i == j or not girders[i].zone().touches(girders[j].zone()) }
-      and fixtures.all(fixture => not fixture.zone().touches(girders[i].zone()))
+    every j in 0..girders.size { i == j or is_clear_of(girders[i], girders[j].zone()) }
+      and fixtures.all(fixture => is_clear_of(girders[i], fixture.zone()))
   }
+}
+
+fn is_clear_of(girder: Girder, zone: Zone) -> Bool {
+  not girder.zone().touches(zone) and not girder.has_cable_in(zone)
 }
 
 pub fn Site.new(take girders: List<Girder>, take fixtures: List<Fixture>) -> Site {
@@ -168,4 +170,99 @@ spec fn Site.is_at_end(self, footing: Footing) -> Bool {
 
 spec fn Site.has_girder_at(self, square: Square, level: Int) -> Bool {
   any girder in @girders { girder.zone().holds(square.x, square.y, level) }
+}
+
+// What stopped a load. A girder or a cable is given by its girder's index, and a sleeper by id.
+pub type Obstacle = limit | fixture(Fixture) | girder(Size) | cable(Size) | sleeper(Size)
+
+// Finds what's in a zone, apart from the load itself and its riders.
+fn Site.obstacle_in(self, zone: Zone, load: Size) -> Obstacle? {
+  claim (result is none) == @is_free_for(load, zone)
+
+  for sleeper in @sleepers {
+    if sleeper.footing.girder != load and @body_at(sleeper.footing).touches(zone) {
+      return :sleeper(sleeper.id)
+    }
+  }
+
+  for index, other in @girders {
+    if index == load { continue }
+    if other.zone().touches(zone) { return :girder(index) }
+    if other.has_cable_in(zone) { return :cable(index) }
+  }
+
+  :fixture(try @fixtures.first_where(fixture => fixture.zone().touches(zone)))
+}
+
+spec fn Site.is_free_for(self, load: Int, zone: Zone) -> Bool {
+  every sleeper in @sleepers {
+    sleeper.footing.girder == load or not @body_at(sleeper.footing).touches(zone)
+  }
+    and every i in 0..@girders.size { i == load or is_clear_of(@girders[i], zone) }
+    and every fixture in @fixtures { not fixture.zone().touches(zone) }
+}
+
+// Looks through all the space that the load, its cable and its riders would sweep on their way.
+fn Site.obstacle_to(self, load: Size, moved: Girder) -> Obstacle? {
+  claim (result is none) == @is_way_free(load, moved)
+
+  start = @girders[load]
+  if @obstacle_in(start.zone().joined(moved.zone()), load) is some(obstacle) { return obstacle }
+  if @obstacle_in(start.cable().joined(moved.cable()), load) is some(obstacle) { return obstacle }
+  for rider in @sleepers {
+    if rider.footing.girder != load { continue }
+    swept = body(start, rider.footing.offset).joined(body(moved, rider.footing.offset))
+    if @obstacle_in(swept, load) is some(obstacle) { return obstacle }
+  }
+
+  none
+}
+
+spec fn Site.is_way_free(self, load: Int, moved: Girder) -> Bool {
+  start = @girders[load]
+  @is_free_for(load, start.zone().joined(moved.zone()))
+    and @is_free_for(load, start.cable().joined(moved.cable()))
+    and every rider in @sleepers {
+      offset = rider.footing.offset
+      rider.footing.girder != load
+        or @is_free_for(load, body(start, offset).joined(body(moved, offset)))
+    }
+}
+
+// Moves a load along with its riders, or else returns what's in the way and moves nothing.
+pub fn Site.move_load(edit self, load: Size, motion: Motion) -> Obstacle? {
+  require @girders[load].is_load
+  spec before = old self
+
+  // It moves just when the whole way is free.
+  claim (result is none)
+    == (before.girders[load].after(motion) is some(moved) and before.is_way_free(load, moved))
+  claim if result is none {
+    before.girders[load].after(motion) == @girders[load]
+  } else {
+    self == before
+  }
+
+  // No other girder moves.
+  claim @girders.size == before.girders.size and @fixtures == before.fixtures
+  claim every i in 0..@girders.size { i == load or @girders[i] == before.girders[i] }
+
+  // Everyone keeps their spot on their girder, and only this one's riders turn with it.
+  claim @sleepers.size == before.sleepers.size
+  claim every i, was in before.sleepers {
+    is_carried = result is none and was.footing.girder == load
+    @sleepers[i]
+      == if is_carried { Sleeper { ..was, heading: motion.turned(was.heading) } } else { was }
+  }
+
+  moved = @girders[load].after(motion) else return :limit
+  if @obstacle_to(load, moved) is some(obstacle) { return obstacle }
+
+  @girders[load] = moved
+  @sleepers = @sleepers.map(sleeper => {
+    if sleeper.footing.girder != load { return sleeper }
+    Sleeper { ..sleeper, heading: motion.turned(sleeper.heading) }
+  })
+
+  none
 }

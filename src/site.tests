@@ -74,3 +74,55 @@ test "sleepers bump into each other, and can't share a doorway" {
     heading: :east,
   })
 }
+
+fn load_at(middle: Str, level: Level, facing: Heading) -> Girder {
+  Girder { middle: at(middle), level, facing, is_load: true }
+}
+
+test "a rider slides, rises and turns with their girder" {
+  var site = Site([load_at("e5", 3, :east)], [])
+  site.place(0, 1, :east)
+  for motion in [Motion.slide_to(at("e6")), Motion.up, Motion.turn_left] {
+    expect site.move_load(0, motion) is none
+  }
+
+  rider = site.sleepers[0]
+  expect (site.square(rider.footing), site.level(rider.footing)) == (at("e5"), 4)
+  expect rider.heading == :north
+}
+
+test "a load stops short of steel, and of the site's limits" {
+  var site = Site([load_at("b5", 1, :east), girder_at("e5", 1, :east)], [])
+  before = site
+  expect site.move_load(0, :slide_to(at("c5"))) == :girder(1)
+  expect site.move_load(0, :slide_to(at("a5"))) == :limit
+  expect site.move_load(0, :down) == :limit
+  expect site == before
+}
+
+test "a turn needs room for its corners" {
+  column = Fixture { kind: :column, square: at("f6") }
+  var site = Site([load_at("e5", 3, :east)], [column])
+  expect site.move_load(0, :turn_right) == :fixture(column)
+}
+
+test "a load neither lands on a sleeper nor knocks one off" {
+  var site = Site([load_at("e5", 5, :east), load_at("e6", 4, :east), girder_at("e5", 3, :east)], [])
+  site.place(2, 1, :east)
+  expect site.move_load(0, :down) == :sleeper(0)
+  expect site.move_load(1, :slide_to(at("e5"))) == :sleeper(0)
+}
+
+test "a load fits under steel that its rider or its cable doesn't" {
+  var site = Site([load_at("e5", 2, :east), girder_at("g6", 3, :east)], [])
+  expect site.move_load(0, :slide_to(at("e6"))) is none
+  expect site.move_load(0, :slide_to(at("f6"))) == :girder(1)
+  expect site.move_load(0, :slide_to(at("e5"))) is none
+  site.place(0, 1, :east)
+  expect site.move_load(0, :slide_to(at("e6"))) == :girder(1)
+}
+
+test "a load doesn't cut a lower one's cable" {
+  var site = Site([load_at("e5", 6, :east), load_at("g5", 1, :east)], [])
+  expect site.move_load(0, :slide_to(at("f5"))) == :cable(1)
+}

@@ -3,6 +3,7 @@
 pub const width = 23
 pub const depth = 13
 pub const top_level = 7
+pub const sky = top_level + 1  // This is as high as a sleeper on the top level reaches.
 
 pub type Level = Int where 1 <= it <= top_level
 
@@ -19,6 +20,8 @@ pub table Heading.right(self) -> Heading {
   :south => :west
   :west  => :north
 }
+
+pub fn Heading.left(self) -> Heading { @right().right().right() }
 
 pub fn Heading.is_east_west(self) -> Bool { self is :east | :west }
 
@@ -63,6 +66,10 @@ pub fn Zone.joined(self, other: Zone) -> Zone {
     bottom: min(@bottom, other.bottom),
     top: max(@top, other.top),
   }
+}
+
+pub fn Zone.is_on_site(self) -> Bool {
+  0 <= @west and @east < width and 0 <= @north and @south < depth
 }
 
 pub spec fn Zone.holds(self, x: Int, y: Int, level: Int) -> Bool {
