@@ -3,13 +3,13 @@
 import ./girder { Girder, Motion, Offset }
 import ./space { Heading, Level, Square, Zone }
 
-pub type FixtureKind = column | bed(Level)
+pub type FixtureKind = column | mast | bed(Level)
 
 pub data Fixture { kind: FixtureKind, square: Square } where square.is_on_site()
 
 pub fn Fixture.zone(self) -> Zone {
   match @kind {
-    :column => Zone.upright(@square, 1, space.sky)
+    :column | :mast => Zone.upright(@square, 1, space.sky)
     :bed(level) => Zone.at(@square, level)
   }
 }

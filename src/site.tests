@@ -1,8 +1,4 @@
-fn at(name: Str) -> Square { Square.from_name(name) else panic("not a square") }
-
-fn girder_at(middle: Str, level: Level, facing: Heading) -> Girder {
-  Girder { middle: at(middle), level, facing }
-}
+import ./helpers { at, girder_at, load_at }
 
 fn Site.place(edit self, girder: Size, offset: Offset, heading: Heading) {
   expect @admit(Sleeper { id: @sleepers.size, footing: Footing { girder, offset }, heading })
@@ -73,10 +69,6 @@ test "sleepers bump into each other, and can't share a doorway" {
     footing: Footing { girder: 0, offset: 0 },
     heading: :east,
   })
-}
-
-fn load_at(middle: Str, level: Level, facing: Heading) -> Girder {
-  Girder { middle: at(middle), level, facing, is_load: true }
 }
 
 test "a rider slides, rises and turns with their girder" {

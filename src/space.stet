@@ -33,6 +33,11 @@ pub fn Square.moved(self, heading: Heading, steps: Int = 1) -> Square {
   Square { x: @x + heading.dx * steps, y: @y + heading.dy * steps }
 }
 
+// The number of steps to the other square, if a diagonal step counts as one.
+pub fn Square.distance_to(self, other: Square) -> Int {
+  max((@x - other.x).abs(), (@y - other.y).abs())
+}
+
 // A square's name on the map is a column and a row, from "a1" in the north-west.
 pub fn Square.name(self) -> Text {
   require @is_on_site()

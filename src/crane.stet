@@ -1,0 +1,112 @@
+// A crane works through its orders by itself, a tick at a time.
+import ./girder { Girder, Motion }
+import ./jib
+import ./site { Obstacle, Site }
+import ./space { Level, Square }
+
+pub const max_orders = 32
+pub const max_count = 99
+const ticks_per_level = 3
+
+pub type Count = Int where 1 <= it <= max_count
+
+pub type Move = swing_left | swing_right | extend | retract | raise | lower | turn_left | turn_right
+
+pub type Order = repeat(Move, Count) | wait(Count) | hook_to(Square) | hoist_to(Level)
+
+pub type Crane {
+  pub readonly mast: Square,
+  pub readonly load: Size,  // its girder's index in the site
+  pub readonly orders: List<Order> = [],
+  winding: Size = 0,  // the ticks spent so far on the next level up or down
+}
+
+pub fn Crane.new(mast: Square, load: Size) -> Crane { Crane { mast, load } }
+
+pub type BadOrder = too_many | out_of_reach(Square)
+
+// Adds to the orders that the crane already has.
+pub fn Crane.add_orders(edit self, orders: [Order]) fails BadOrder {
+  if @orders.size + orders.size > max_orders { fail BadOrder.too_many }
+  for order in orders {
+    if order is :hook_to(square) and not jib.can_reach(@mast, square) {
+      fail BadOrder.out_of_reach(square)
+    }
+  }
+
+  @orders.extend(orders)
+}
+
+pub fn Crane.stop(edit self) {
+  @orders.clear()
+  @winding = 0
+}
+
+// What a crane has to report after a tick. When it's stopped, it forgets the rest of its orders.
+pub type Report = finished | stopped(Obstacle)
+
+pub fn Crane.work(edit self, edit site: Site) -> Report? {
+  // A crane never gains or loses a sleeper, and moves no girder but its own.
+  claim site.sleepers.size == (old site).sleepers.size
+    and site.girders.size == (old site).girders.size
+  claim every i in 0..site.girders.size { i == @load or site.girders[i] == (old site).girders[i] }
+
+  if @orders.is_empty() { return none }
+  @skip_reached_goals(site.girders[@load])
+  order = @orders.first() else return :finished
+  if @next_motion(order, site.girders[@load]) is some(motion) {
+    if motion is :up | :down and @winding < ticks_per_level - 1 {
+      @winding += 1
+      return none
+    }
+
+    if @move(edit site, motion) is some(obstacle) {
+      @stop()
+      return :stopped(obstacle)
+    }
+  }
+
+  @count_off()
+  @skip_reached_goals(site.girders[@load])
+  if @orders.is_empty() { :finished } else { none }
+}
+
+fn Crane.move(self, edit site: Site, motion: Motion) -> Obstacle? {
+  if motion is :slide_to(square) and not jib.can_reach(@mast, square) { return :limit }
+  site.move_load(@load, motion)
+}
+
+fn Crane.next_motion(self, order: Order, load: Girder) -> Motion? {
+  hook = load.middle
+  match order {
+    :repeat(:swing_left, _) => :slide_to(jib.swung_left(@mast, hook))
+    :repeat(:swing_right, _) => :slide_to(jib.swung_right(@mast, hook))
+    :repeat(:extend, _) => :slide_to(jib.extended(@mast, hook))
+    :repeat(:retract, _) => :slide_to(jib.retracted(@mast, hook))
+    :repeat(:raise, _) => :up
+    :repeat(:lower, _) => :down
+    :repeat(:turn_left, _) => :turn_left
+    :repeat(:turn_right, _) => :turn_right
+    :hook_to(square) => :slide_to(jib.toward(@mast, hook, square))
+    :hoist_to(level) => if level > load.level { :up } else { :down }
+    :wait(_) => none
+  }
+}
+
+// Records that one step of the first order has been done.
+fn Crane.count_off(edit self) {
+  @winding = 0
+  match @orders[0] {
+    :repeat(_, 1) | :wait(1) => _ = @orders.remove(0)
+    :repeat(move, count) => @orders[0] = :repeat(move, count - 1)
+    :wait(count) => @orders[0] = :wait(count - 1)
+    :hook_to(_) | :hoist_to(_) => {}
+  }
+}
+
+fn Crane.skip_reached_goals(edit self, load: Girder) {
+  while @orders.first() is some(order)
+      and (order == :hook_to(load.middle) or order == :hoist_to(load.level)) {
+    _ = @orders.remove(0)
+  }
+}

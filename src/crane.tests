@@ -1,0 +1,50 @@
+import ./helpers { at, girder_at, load_at }
+
+// The mast is at f7, and the load starts at f4 on level 5. Returns the crane's first report, the
+// ticks until then, and where the load is.
+fn carry_out(orders: [Order], others: [Girder] = []) -> (Report, Int, Girder) {
+  var girders: List<Girder> = [load_at("f4", 5, :east)]
+  girders.extend(others)
+  var site = Site(girders, []), crane = Crane(at("f7"), 0)
+  crane.add_orders(orders)
+  for ticks in 1..1000 {
+    report = crane.work(edit site) else continue
+    expect crane.orders.is_empty()
+    return (report, ticks, site.girders[0])
+  }
+
+  panic("the crane never reported")
+}
+
+test "a square or a turn takes a tick, and a level takes three" {
+  expect carry_out([:repeat(:swing_right, 4)]) == (:finished, 4, load_at("i5", 5, :east))
+  expect carry_out([:repeat(:swing_left, 1), :repeat(:extend, 2)])
+    == (:finished, 3, load_at("e2", 5, :east))
+  expect carry_out([:wait(5), :repeat(:turn_left, 1)]) == (:finished, 6, load_at("f4", 5, :north))
+  expect carry_out([:repeat(:lower, 2), :repeat(:raise, 1)])
+    == (:finished, 9, load_at("f4", 4, :east))
+}
+
+test "a crane finds its own way to a square and a level" {
+  expect carry_out([:hook_to(at("g3")), :hoist_to(3)]) == (:finished, 8, load_at("g3", 3, :east))
+  expect carry_out([:hook_to(at("f4")), :hoist_to(5)]) == (:finished, 1, load_at("f4", 5, :east))
+}
+
+test "a crane that's stopped forgets its other orders" {
+  expect carry_out([:repeat(:swing_right, 3), :repeat(:raise, 1)], [girder_at("j4", 5, :east)])
+    == (:stopped(:girder(1)), 2, load_at("g4", 5, :east))
+}
+
+test "a crane stops at the ends of its jib and its cable" {
+  expect carry_out([:repeat(:extend, 9)]) == (:stopped(:limit), 3, load_at("f2", 5, :east))
+  expect carry_out([:repeat(:retract, 9)]) == (:stopped(:limit), 2, load_at("f5", 5, :east))
+  expect carry_out([:repeat(:raise, 9)]) == (:stopped(:limit), 9, load_at("f4", 7, :east))
+}
+
+test "a bad order is refused along with the ones beside it" {
+  var crane = Crane(at("f7"), 0)
+  expect crane.add_orders([:wait(1), :hook_to(at("l7"))]) fails :out_of_reach(_)
+  expect crane.add_orders([:hook_to(at("f7"))]) fails :out_of_reach(_)
+  crane.add_orders(List.filled(max_orders, Order.wait(1)))
+  expect crane.add_orders([:wait(1)]) fails :too_many
+}
