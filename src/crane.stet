@@ -1,7 +1,7 @@
 // A crane works through its orders by itself, a tick at a time.
 import ./girder { Girder, Motion }
 import ./jib
-import ./site { Obstacle, Site }
+import ./site { Noise, Obstacle, Site }
 import ./space { Level, Square }
 
 pub const max_orders = 32
@@ -12,7 +12,7 @@ pub type Count = Int where 1 <= it <= max_count
 
 pub type Move = swing_left | swing_right | extend | retract | raise | lower | turn_left | turn_right
 
-pub type Order = repeat(Move, Count) | wait(Count) | hook_to(Square) | hoist_to(Level)
+pub type Order = repeat(Move, Count) | wait(Count) | hook_to(Square) | hoist_to(Level) | drop
 
 pub type Crane {
   pub readonly mast: Square,
@@ -43,7 +43,7 @@ pub fn Crane.stop(edit self) {
 }
 
 // What a crane has to report after a tick. When it's stopped, it forgets the rest of its orders.
-pub type Report = finished | stopped(Obstacle)
+pub type Report = finished | stopped(Obstacle) | landed_hard(Noise)
 
 pub fn Crane.work(edit self, edit site: Site) -> Report? {
   // A crane never gains or loses a sleeper, and moves no girder but its own.
@@ -54,6 +54,8 @@ pub fn Crane.work(edit self, edit site: Site) -> Report? {
   if @orders.is_empty() { return none }
   @skip_reached_goals(site.girders[@load])
   order = @orders.first() else return :finished
+  if order is :drop { return @drop(edit site) }
+
   if @next_motion(order, site.girders[@load]) is some(motion) {
     if motion is :up | :down and @winding < ticks_per_level - 1 {
       @winding += 1
@@ -69,6 +71,20 @@ pub fn Crane.work(edit self, edit site: Site) -> Report? {
   @count_off()
   @skip_reached_goals(site.girders[@load])
   if @orders.is_empty() { :finished } else { none }
+}
+
+// Lets the load fall until it docks or something is right beneath it. That takes just one tick, but
+// the further it falls, the further the noise carries.
+fn Crane.drop(edit self, edit site: Site) -> Report {
+  if site.move_load(@load, :down) is some(obstacle) {
+    @stop()
+    return :stopped(obstacle)
+  }
+
+  var levels = 1
+  while not site.is_docked(@load) and site.move_load(@load, :down) is none { levels += 1 }
+  @count_off()
+  :landed_hard(Noise { square: site.girders[@load].middle, range: 2 + 2 * levels })
 }
 
 fn Crane.move(self, edit site: Site, motion: Motion) -> Obstacle? {
@@ -89,6 +105,7 @@ fn Crane.next_motion(self, order: Order, load: Girder) -> Motion? {
     :repeat(:turn_right, _) => :turn_right
     :hook_to(square) => :slide_to(jib.toward(@mast, hook, square))
     :hoist_to(level) => if level > load.level { :up } else { :down }
+    :drop => :down
     :wait(_) => none
   }
 }
@@ -97,7 +114,7 @@ fn Crane.next_motion(self, order: Order, load: Girder) -> Motion? {
 fn Crane.count_off(edit self) {
   @winding = 0
   match @orders[0] {
-    :repeat(_, 1) | :wait(1) => _ = @orders.remove(0)
+    :repeat(_, 1) | :wait(1) | :drop => _ = @orders.remove(0)
     :repeat(move, count) => @orders[0] = :repeat(move, count - 1)
     :wait(count) => @orders[0] = :wait(count - 1)
     :hook_to(_) | :hoist_to(_) => {}

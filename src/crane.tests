@@ -48,3 +48,17 @@ test "a bad order is refused along with the ones beside it" {
   crane.add_orders(List.filled(max_orders, Order.wait(1)))
   expect crane.add_orders([:wait(1)]) fails :too_many
 }
+
+test "a drop takes one tick, and lands where it docks or on what's beneath" {
+  (others, level, range) = each(
+    ([girder_at("i4", 3, :east)], 3, 6),
+    ([girder_at("f4", 3, :north)], 4, 4),
+    ([girder_at("j4", 3, :east)], 1, 10),
+  )
+  expect carry_out([:drop], others)
+    == (:landed_hard(Noise { square: at("f4"), range }), 1, load_at("f4", level, :east))
+}
+
+test "a load that can't fall makes no noise" {
+  expect carry_out([:drop], [girder_at("f4", 4, :north)]).0 == :stopped(:girder(1))
+}

@@ -3,6 +3,8 @@
 import ./girder { Girder, Motion, Offset }
 import ./space { Heading, Level, Square, Zone }
 
+pub const restless_ticks = 30
+
 pub type FixtureKind = column | mast | bed(Level)
 
 pub data Fixture { kind: FixtureKind, square: Square } where square.is_on_site()
@@ -17,7 +19,12 @@ pub fn Fixture.zone(self) -> Zone {
 // Where someone stands. It's a spot on a girder and not a square, so they go wherever that goes.
 pub data Footing { girder: Size, offset: Offset }
 
-pub data Sleeper { id: Size, footing: Footing, heading: Heading }
+pub data Sleeper {
+  id: Size,
+  footing: Footing,
+  heading: Heading,
+  restless_until: Int = 0,  // Before this tick, a noise wakes them.
+}
 
 pub type Site {
   pub readonly girders: List<Girder>,
@@ -110,9 +117,11 @@ fn Site.next_step(self, sleeper: Sleeper) -> Step {
     return :bumps
   }
 
-  is_bed =
-    @fixtures.any(fixture => fixture.square == ahead and fixture.kind == :bed(underfoot.level))
-  if is_bed { :goes_to_bed } else { :falls }
+  if @has_bed_at(ahead, underfoot.level) { :goes_to_bed } else { :falls }
+}
+
+fn Site.has_bed_at(self, square: Square, level: Level) -> Bool {
+  @fixtures.any(fixture => fixture.square == square and fixture.kind == :bed(level))
 }
 
 // Has one sleeper take a step. If it's into a bed or the air, they leave the site.
@@ -265,4 +274,50 @@ pub fn Site.move_load(edit self, load: Size, motion: Motion) -> Obstacle? {
   })
 
   none
+}
+
+// Whether an end of the girder meets another girder or a bed, so that a sleeper could get across.
+pub fn Site.is_docked(self, index: Size) -> Bool {
+  girder = @girders[index]
+  [-girder.arm, girder.arm].any(offset => {
+    end = girder.square(offset)
+    Heading.all.any(heading => {
+      @has_bed_at(end.moved(heading), girder.level)
+        or @girders.any(other => other != girder and girder.meets(other, end, heading))
+    })
+  })
+}
+
+pub data Noise { square: Square, range: Int }
+
+pub type Disturbance = stirs | wakes
+
+// Has one sleeper hear a noise, if they're in its range. If it wakes them, they leave the site.
+pub fn Site.disturb(edit self, index: Size, noise: Noise, now: Int) -> Disturbance? {
+  spec before = old self
+  spec hearer = before.sleepers[index]
+
+  claim @girders == before.girders
+  claim (result is not none)
+    == (before.square(hearer.footing).distance_to(noise.square) <= noise.range)
+
+  // A sound sleeper never wakes, and one who sleeps on is neither moved nor turned.
+  claim match result {
+    none => @sleepers == before.sleepers
+    some(:stirs) => before.is_changed_to(@sleepers, index, Sleeper {
+      ..hearer,
+      restless_until: now + restless_ticks,
+    })
+    some(:wakes) => now < hearer.restless_until
+      and @sleepers == before.sleepers[..index] + before.sleepers[index + 1..]
+  }
+
+  if @square(@sleepers[index].footing).distance_to(noise.square) > noise.range { return none }
+  if now < @sleepers[index].restless_until {
+    _ = @sleepers.remove(index)
+    return :wakes
+  }
+
+  @sleepers[index].restless_until = now + restless_ticks
+  :stirs
 }

@@ -118,3 +118,15 @@ test "a load doesn't cut a lower one's cable" {
   var site = Site([load_at("e5", 6, :east), load_at("g5", 1, :east)], [])
   expect site.move_load(0, :slide_to(at("f5"))) == :cable(1)
 }
+
+test "a second noise wakes a sleeper, unless they've had time to settle" {
+  var site = Site([girder_at("e5", 3, :east)], [])
+  site.place(0, 0, :east)
+  expect site.disturb(0, Noise { square: at("j5"), range: 4 }, 0) is none
+
+  near = Noise { square: at("i1"), range: 4 }
+  expect site.disturb(0, near, 0) == :stirs
+  expect site.disturb(0, near, 30) == :stirs
+  expect site.disturb(0, near, 59) == :wakes
+  expect site.sleepers.is_empty()
+}
