@@ -99,6 +99,8 @@ pub fn Site.admit(edit self, sleeper: Sleeper) -> Bool {
   true
 }
 
+pub fn Site.remove_sleepers(edit self) { @sleepers.clear() }
+
 pub type Step = walks(Footing) | bumps | goes_to_bed | falls
 
 fn Site.next_step(self, sleeper: Sleeper) -> Step {

@@ -1,0 +1,138 @@
+// One night on the site. Nothing here is left to chance once the night has begun, so ticking a copy
+// shows the future.
+import random
+import ./crane { Crane, Order, Report }
+import ./layout { Cab, Door }
+import ./site { Noise, Site, Sleeper }
+import ./space { Square }
+
+pub const dawn = 360  // in ticks
+pub const ticks_per_step = 3
+const first_arrival = 15
+const last_arrival = dawn - 60
+
+// The ticks from one sleeper's arrival to the next.
+pub type Gap = Int where 12 <= it <= 48
+
+pub data Arrival { due: Int, door: Door }
+
+// How a sleeper's walk ends. The net catches all but those who get to bed.
+pub type Fate = in_bed | fell | woken | out_at_dawn
+
+pub data Tally { in_bed: Size = 0, in_net: Size = 0 }
+
+pub type Event =
+  | arrives(id: Size, door: Door)
+  | boards(id: Size, cab: Cab)
+  | stirs(id: Size)
+  | leaves(id: Size, fate: Fate, square: Square)
+  | reports(cab: Cab, report: Report)
+
+pub type Night {
+  pub readonly site: Site,
+  pub readonly cranes: List<Crane>,
+  pub readonly arrivals: List<Arrival>,  // A sleeper's id is their index here.
+  pub readonly arrived: Size = 0,
+  pub readonly tally: Tally = Tally {},
+  pub readonly now: Size = 0,
+}
+  // Everyone who has come is still walking, or is counted in one place.
+  claim @arrived == @site.sleepers.size + @tally.in_bed + @tally.in_net
+
+// The first sleeper takes the easiest door, and no two in a row take the same one.
+pub fn schedule(seed: Int, gap: Gap) -> List<Arrival> {
+  var rng = random.new(seed), arrivals = List<Arrival>(), door = Door.north_west
+  for due in first_arrival..=last_arrival by gap {
+    arrivals.push(Arrival { due, door })
+    door = rng.choice(Door.all.filter(other => other != door)) else panic("there's only one door")
+  }
+
+  arrivals
+}
+
+pub fn Night.new(take arrivals: List<Arrival>) -> Night {
+  Night { site: layout.new_site(), cranes: layout.new_cranes(), arrivals }
+}
+
+pub fn Night.is_over(self) -> Bool {
+  @now >= dawn or (@arrived == @arrivals.size and @site.sleepers.is_empty())
+}
+
+pub fn Night.add_orders(edit self, cab: Cab, orders: [Order]) {
+  @cranes[Int(cab)].add_orders(orders)
+}
+
+pub fn Night.stop(edit self, cab: Cab) { @cranes[Int(cab)].stop() }
+
+// The cranes move first, so a girder that arrives on the tick of a footstep is just in time.
+pub fn Night.tick(edit self) -> List<Event> {
+  var events = List<Event>()
+  @now += 1
+  for cab in Cab.all { @work(cab, edit events) }
+  if @now % ticks_per_step == 0 { @walk_everyone(edit events) }
+  @admit_next(edit events)
+  if @now == dawn { @clear_site(edit events) }
+  events
+}
+
+fn Night.work(edit self, cab: Cab, edit events: List<Event>) {
+  report = @cranes[Int(cab)].work(edit @site) else return
+  events.push(:reports(cab, report))
+  if report is :landed_hard(noise) { @disturb_everyone(noise, edit events) }
+}
+
+fn Night.disturb_everyone(edit self, noise: Noise, edit events: List<Event>) {
+  for index in reverse 0..@site.sleepers.size {
+    Sleeper { id, footing, .. } = @site.sleepers[index]
+    square = @site.square(footing)
+    match @site.disturb(index, noise, @now) {
+      none => {}
+      some(:stirs) => events.push(:stirs(id))
+      some(:wakes) => events.push(@tally.count(id, :woken, square))
+    }
+  }
+}
+
+// Those who came first step first, so that someone right behind them doesn't bump into them.
+fn Night.walk_everyone(edit self, edit events: List<Event>) {
+  var index = 0
+  while index < @site.sleepers.size {
+    Sleeper { id, footing, heading, .. } = @site.sleepers[index]
+    ahead = @site.square(footing).moved(heading)
+    match @site.walk(index) {
+      :walks(next) => {
+        if next.girder != footing.girder and Cab.all.get(next.girder) is some(cab) {
+          events.push(:boards(id, cab))
+        }
+
+        index += 1
+      }
+      :bumps => index += 1
+      :goes_to_bed => events.push(@tally.count(id, :in_bed, ahead))
+      :falls => events.push(@tally.count(id, :fell, @site.square(footing)))
+    }
+  }
+}
+
+// A sleeper whose doorway is blocked waits indoors, and so do those who are due after them.
+fn Night.admit_next(edit self, edit events: List<Event>) {
+  Arrival { due, door } = @arrivals.get(@arrived) else return
+  if @now < due { return }
+  if @site.admit(Sleeper { id: @arrived, footing: door.footing(), heading: door.heading }) {
+    events.push(:arrives(@arrived, door))
+    @arrived += 1
+  }
+}
+
+fn Night.clear_site(edit self, edit events: List<Event>) {
+  for sleeper in @site.sleepers {
+    events.push(@tally.count(sleeper.id, :out_at_dawn, @site.square(sleeper.footing)))
+  }
+
+  @site.remove_sleepers()
+}
+
+fn Tally.count(edit self, id: Size, fate: Fate, square: Square) -> Event {
+  if fate is :in_bed { @in_bed += 1 } else { @in_net += 1 }
+  :leaves(id, fate, square)
+}

@@ -1,0 +1,71 @@
+import ./helpers { at }
+
+// One sleeper comes out of `door` at tick 15. Returns all that happens to them.
+fn walk_from(door: Door, plans: [(Cab, List<Order>)]) -> List<Event> {
+  var night = Night([Arrival { due: 15, door }]), events = List<Event>()
+  for (cab, orders) in plans { night.add_orders(cab, orders) }
+  while not night.is_over() { events.append(night.tick()) }
+  events.filter(event => event is not :reports(_, _))
+}
+
+fn fate_from(door: Door, plans: [(Cab, List<Order>)]) -> Fate {
+  :leaves(_, fate, _) = walk_from(door, plans).last() else panic("they never left")
+  fate
+}
+
+test "without help, a sleeper from any door falls" { expect fate_from(each(Door.all), []) == :fell }
+
+test "a bridge gets a sleeper from the north-west to bed" {
+  expect walk_from(:north_west, [(:a, [:hook_to(at("g3")), :hoist_to(3)])])
+    == [:arrives(0, :north_west), :boards(0, :a), :leaves(0, :in_bed, at("l3"))]
+}
+
+test "a lift gets a sleeper from the north-east to bed" {
+  expect fate_from(:north_east, [(:b, [:hook_to(at("q3")), :wait(25), :hoist_to(3)])]) == :in_bed
+}
+
+test "two girders end to end, or one ferry, get a sleeper from the south-east to bed" {
+  near: List<Order> = [:hook_to(at("q11")), :hoist_to(2)]
+  expect fate_from(:south_east, [(:c, near), (:b, [:hook_to(at("n11")), :hoist_to(2)])]) == :in_bed
+  expect fate_from(:south_east, [(:c, near + [:wait(20), :hook_to(at("n11"))])]) == :in_bed
+}
+
+test "a turntable gets a sleeper from the south-west to bed" {
+  orders: List<Order> = [
+    :hook_to(at("d7")),
+    :repeat(:turn_left, 1),
+    :hoist_to(4),
+    :wait(23),
+    :repeat(:turn_left, 1),
+  ]
+  expect fate_from(:south_west, [(:a, orders)]) == :in_bed
+}
+
+test "one hard landing stirs a sleeper, and a second wakes them" {
+  once: List<Order> = [:hook_to(at("g3")), :wait(15), :drop]
+  expect walk_from(:north_west, [(:a, once)]).has(:stirs(0))
+  expect fate_from(:north_west, [(:a, once)]) == :in_bed
+  expect fate_from(:north_west, [(:a, once + [:repeat(:raise, 1), :drop])]) == :woken
+}
+
+test "the net takes whoever is still out at dawn" {
+  var night = Night([Arrival { due: dawn - 3, door: :north_west }]), last = List<Event>()
+  while not night.is_over() { last = night.tick() }
+  expect last == [:leaves(0, :out_at_dawn, at("b3"))]
+  expect night.tally == Tally { in_bed: 0, in_net: 1 }
+}
+
+test "a sleeper waits for their doorway to clear" {
+  var night = Night([Arrival { due: 1, door: :north_west }, Arrival { due: 1, door: :north_west }])
+  expect night.tick() == [:arrives(0, :north_west)]
+  expect night.tick() == []
+  expect night.tick() == [:arrives(1, :north_west)]
+}
+
+test "sleepers come all night, and never twice running by one door" (seed: Int, gap: Gap) {
+  arrivals = schedule(seed, gap)
+  expect arrivals.size == 1 + 285 / gap
+  for i in 1..arrivals.size {
+    expect arrivals[i].due == arrivals[i - 1].due + gap and arrivals[i].door != arrivals[i - 1].door
+  }
+}
