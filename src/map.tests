@@ -1,0 +1,28 @@
+import ./helpers { at }
+
+test "the map shows the building, the loads, the sleepers and their footsteps" {
+  var tonight = Night([
+    night.Arrival { due: 6, door: :north_west },
+    night.Arrival { due: 30, door: :south_east },
+  ])
+
+  tonight.add_orders(:a, [:hook_to(at("g3")), :hoist_to(3)])
+  tonight.add_orders(:b, [:repeat(:turn_left, 1), :repeat(:swing_right, 3)])
+  for _ in 0..9 { _ = tonight.tick() }
+  expect draw(tonight, forecast.of(tonight), :a) == """
+        a  b  c  d  e  f  g  h  i  j  k  l  m  n  o  p  q  r  s  t  u  v  w
+     1
+     2  .  .  .  .  .  .  .  .  .  .  .
+     3 =3=@M>=3>=3>=3>-3>(A>-3>=3>=3>=3>z3z=3==3==3=         =5==5==5==5==5=
+     4  .  .  . ### .  .  .  .  .  .  .
+     5  .  .  .  .  .  .  .  .  .  .  .       :5:
+     6  .  .  .  .           .  .  .  .       (B)|3|
+     7  . z4z .  .    [A]    .  . z2z . [B]   :5:|3|      [C]         ###
+     8  .  .  .  .           .  . |2| .          |3|
+     9  .  .  . |4| .  .  .  .  . |2| .                -5-(C)-5-
+    10  .  .  . |4| .  .  .  .  . |2| .
+    11  .  .  . |4| .  .  .  . ###=2==2==2=                  =2!=2<=2<=2<=2<
+    12  .  .  . |4| .  .  .  .  .  .  .
+    13          |4|
+    """
+}
