@@ -1,4 +1,10 @@
 // Puts events and forecasts into words. A tick is called a second.
+import ./crane { Report }
+import ./forecast { Lift, Walk }
+import ./girder { Girder }
+import ./layout { Cab }
+import ./night { Event, Night, Tally }
+import ./site { Obstacle }
 
 // One name for each initial, which is more than the busiest night needs.
 const sleeper_names: List<Text> = [
@@ -7,3 +13,95 @@ const sleeper_names: List<Text> = [
 ]
 
 pub fn sleeper_name(id: Size) -> Str { sleeper_names[id] }
+
+// `tonight` is the night just after the tick in which the event happened.
+pub fn event(tonight: Night, happened: Event) -> Text {
+  match happened {
+    :arrives(id, door) => "{sleeper_name(id)} drifts out of the {door.title} door at {door.square}, on level {door.level}."
+    :boards(id, cab) => "{sleeper_name(id)} steps onto {cab.letter}'s girder."
+    :stirs(id) => "{sleeper_name(id)} mumbles and frowns. Another bang would do it."
+    :leaves(id, :in_bed, square) =>
+      "{sleeper_name(id)} curls up in the bed at {square.name()}. Zzz."
+    :leaves(id, :fell, square) =>
+      "{sleeper_name(id)} strolls off {square.name()} and bounces in the net."
+    :leaves(id, :woken, _) => "{sleeper_name(id)} WAKES, looks down, and topples into the net."
+    :leaves(id, :out_at_dawn, _) => "{sleeper_name(id)} blinks at the sun and flops into the net."
+    :reports(cab, report) => crane_report(cab, report, tonight.site.girders[Int(cab)])
+  }
+}
+
+fn crane_report(cab: Cab, report: Report, load: Girder) -> Text {
+  match report {
+    :finished => "Crane {cab.letter} is still, at {position(load)}."
+    :stopped(cause) => "Crane {cab.letter} stops short of {obstacle(cause)}, at {position(load)}."
+    :landed_hard(_) => "CLANG! Crane {cab.letter} lands its girder at {position(load)}."
+  }
+}
+
+fn obstacle(cause: Obstacle) -> Text {
+  match cause {
+    :limit => "its limit"
+    :fixture(fixture) => {
+      kind = match fixture.kind {
+        :column => "column"
+        :mast => "mast"
+        :bed(_) => "bed"
+      }
+
+      "the {kind} at {fixture.square.name()}"
+    }
+    :girder(index) | :cable(index) => {
+      cab = Cab.all.get(index) else return "a bolted girder"
+      "{cab.letter}'s {if cause is :cable(_) { "cable" } else { "girder" }}"
+    }
+    :sleeper(id) => sleeper_name(id)
+  }
+}
+
+pub fn position(load: Girder) -> Text {
+  axis = if load.facing.is_east_west() { "east-west" } else { "north-south" }
+  "{load.middle.name()} level {load.level} {axis}"
+}
+
+pub fn lift(planned: Lift) -> Text {
+  ending = match planned.report {
+    :finished => "will be"
+    :stopped(cause) => "will STOP short of {obstacle(cause)}"
+    :landed_hard(_) => "will land hard"
+  }
+
+  "{ending} at {position(planned.load)} in {planned.ticks}s"
+}
+
+// Such as "Mo, at c3 level 3 going east: FALLS off e3 in 9s".
+pub fn walk(tonight: Night, projected: Walk) -> Text {
+  "{sleeper_name(projected.id)}, {whereabouts(tonight, projected.id)}: {ending(projected)}"
+}
+
+fn whereabouts(tonight: Night, id: Size) -> Text {
+  if tonight.site.sleepers.first_where(sleeper => sleeper.id == id) is some(sleeper) {
+    square = tonight.site.square(sleeper.footing)
+    level = tonight.site.level(sleeper.footing)
+    unrest = sleeper.restless_until - tonight.now
+    mood = if unrest > 0 { ", restless for {unrest}s" } else { "" }
+    return "at {square.name()} level {level} going {sleeper.heading.name}{mood}"
+  }
+
+  arrival = tonight.arrivals[id]
+  door = "{arrival.door.square} level {arrival.door.level}"
+  if arrival.due <= tonight.now { return "waiting behind the door at {door}" }
+  "due at {door} in {arrival.due - tonight.now}s"
+}
+
+fn ending(projected: Walk) -> Text {
+  outcome = match projected.fate {
+    :in_bed => "reaches the bed at {projected.square.name()}"
+    :fell => "FALLS off {projected.square.name()}"
+    :woken => "is WOKEN at {projected.square.name()}"
+    :out_at_dawn => "is STILL OUT at dawn"
+  }
+
+  "{outcome} in {projected.ticks}s"
+}
+
+pub fn tally(counted: Tally) -> Text { "{counted.in_bed} in bed, {counted.in_net} in the net" }

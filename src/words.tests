@@ -1,0 +1,29 @@
+import ./helpers { at, load_at }
+
+test "the busiest night has an initial for each sleeper" {
+  expect Set.of(sleeper_names.map(name => name[0])).size == sleeper_names.size
+  expect night.schedule(0, 12).size <= sleeper_names.size
+}
+
+test "a walk says where a sleeper is, and how it will end" {
+  var tonight = Night([night.Arrival { due: 3, door: :north_west }])
+  expect walk(tonight, forecast.of(tonight).walks[0])
+    == "Mo, due at a3 level 3 in 3s: FALLS off e3 in 18s"
+
+  tonight.add_orders(:a, [:hook_to(at("g3")), :drop])
+  for _ in 0..6 { _ = tonight.tick() }
+  expect walk(tonight, forecast.of(tonight).walks[0])
+    == "Mo, at b3 level 3 going east, restless for 28s: reaches the bed at l3 in 30s"
+}
+
+test "a stop names what's in the way" {
+  (cause, name) = each(
+    (Obstacle.cable(1), "B's cable"),
+    (Obstacle.girder(2), "C's girder"),
+    (Obstacle.girder(3), "a bolted girder"),
+    (Obstacle.sleeper(1), "Pia"),
+    (Obstacle.fixture(site.Fixture { kind: :column, square: at("d4") }), "the column at d4"),
+  )
+  expect crane_report(:a, :stopped(cause), load_at("f4", 2, :north))
+    == "Crane A stops short of {name}, at f4 level 2 north-south."
+}
