@@ -15,4 +15,4 @@ SPEC.md is a brief, so these were decided here. The owner may want them otherwis
 4. A rider stays on the same spot of their girder however it moves, and nobody else is moved.
 5. Every sleeper is counted once: still walking, in bed, or in the net.
 6. The projected footsteps are what will happen, unless somebody gives a new order.
-7. Nobody else can drive my crane while I'm in its cab.
+7. Nobody else can drive my crane while I'm at work in its cab. I can be relieved only after 120 game seconds without an order.

@@ -1,8 +1,9 @@
 // Reads the lines that players type.
+import ./layout { Cab }
 
 const max_name_size = 16
 
-pub type Command = say(Text) | quit
+pub type Command = look | enter(Cab) | climb_down | say(Text) | quit
 
 // Why a line wasn't carried out, in words for the player who typed it.
 pub data Refusal { reason: Text }
@@ -29,6 +30,10 @@ pub fn parse(line: [u8]) -> Command fails Refusal {
   if verb.equals_no_case_ascii("say") and rest is some(message) { return :say(message.trim()) }
 
   match text.lower_ascii().words().list() {
+    [] | ["look"] => :look
+    ["crane", letter] =>
+      :enter(Cab.from_name(letter) else fail Refusal { reason: "The cranes are A, B and C." })
+    ["leave"] => :climb_down
     ["quit"] => :quit
     else => fail Refusal { reason: "I don't know that command." }
   }

@@ -1,30 +1,85 @@
-// The state that all connections share, and what each command does to it. A change runs on a draft,
-// so if it's refused or panics, the state stays as it was.
+// The state that all connections share, and what each command and each tick does to it. A change
+// runs on a draft, so if it's refused or panics, the state stays as it was.
 import shared_state { SharedState, Tx, Visitor }
+import ./board
+import ./cabs { Cabs }
 import ./command { Command, Refusal }
 import ./crew { Crew }
+import ./forecast
+import ./layout { Cab }
+import ./night { Night }
+import ./words
+
+const first_gap = 42
+const warning_ticks = 9
 
 pub shared port Shared = SharedState<Game>
 
-pub type Game { pub crew: Crew = Crew() }
+pub type Game {
+  pub crew: Crew = Crew(),
+  cabs: Cabs = Cabs(),
+  night: Night,
+  ticks: Size = 0,  // since the server started, not counting pauses
+}
 
 fn Game.visit_tables(edit self, edit visitor: Visitor) { @crew.visit_tables(edit visitor) }
 
-pub fn new() -> SharedState<Game> { shared_state.new(Game {}, Game.visit_tables) }
+pub fn new(seed: u32) -> SharedState<Game> {
+  shared_state.new(Game { night: Night(night.schedule(seed, first_gap)) }, Game.visit_tables)
+}
 
 pub fn Game.join(edit self, edit tx: Tx, name: Str) fails Refusal {
   if not @crew.add(name) { fail Refusal { reason: "That name is taken." } }
+  @look(edit tx, name)
   @crew.tell_everyone(edit tx, "* {name} clocks in.")
 }
 
 pub fn Game.leave(edit self, edit tx: Tx, name: Str) {
+  @cabs.leave(name)
   @crew.remove(name)
   @crew.tell_everyone(edit tx, "* {name} clocks out.")
 }
 
-pub fn Game.run(edit self, edit tx: Tx, name: Str, command: Command) {
+pub fn Game.run(edit self, edit tx: Tx, name: Str, command: Command) fails Refusal {
   match command {
+    :look => @look(edit tx, name)
+    :enter(cab) => @enter_cab(edit tx, name, cab)
+    :climb_down => @climb_down(edit tx, name)
     :say(message) => @crew.tell_everyone(edit tx, "<{name}> {message}")
     :quit => @crew.say_goodbye(edit tx, name)
+  }
+}
+
+fn Game.look(edit self, edit tx: Tx, name: Str) {
+  @crew.tell(edit tx, name, board.draw(@night, forecast.of(@night), @cabs, name))
+}
+
+fn Game.enter_cab(edit self, edit tx: Tx, name: Str, cab: Cab) fails Refusal {
+  if not @cabs.enter(name, cab, @ticks) {
+    fail Refusal { reason: "Someone else is working crane {cab.letter}." }
+  }
+
+  @crew.tell_everyone(edit tx, "* {name} takes crane {cab.letter}.")
+}
+
+fn Game.climb_down(edit self, edit tx: Tx, name: Str) fails Refusal {
+  cab = @cabs.cab_of(name) else fail Refusal { reason: "You aren't in a crane." }
+  @cabs.leave(name)
+  @crew.tell_everyone(edit tx, "* {name} climbs down from crane {cab.letter}.")
+}
+
+// Time stands still while the cabs are empty, so that a newcomer can read and plan in peace.
+pub fn Game.tick(edit self, edit tx: Tx) {
+  if @cabs.operators.is_empty() or @night.is_over() { return }
+
+  @ticks += 1
+  for event in @night.tick() {
+    @crew.tell_everyone(edit tx, "* {words.event(@night, event)}")
+  }
+
+  for walk in forecast.of(@night).walks {
+    if walk.fate is :fell and walk.ticks == warning_ticks {
+      @crew.tell_everyone(edit tx, "! {words.walk(@night, walk)}")
+    }
   }
 }

@@ -1,10 +1,10 @@
 // These tests run the real main on a simulated network and clock, so a wait takes no time and a
 // race can be repeated.
 import tasks
-import server/scenarios { checkpoint, close, send_sigterm, write_bytes }
+import server/scenarios { checkpoint, close, send_sigterm, wait, write_bytes }
 
 fn with_server(scenario: fn()) {
-  scenarios.run(main, settings: ["--listen", "127.0.0.1:8090"], scenario)
+  scenarios.run(main, settings: ["--listen", "127.0.0.1:8090", "--seed", "1"], scenario)
 }
 
 // Sends text on the named connection, which stays open, and returns what arrives at once.
@@ -71,5 +71,43 @@ test "a shutdown doesn't wait for an idle player" with scenarios {
     send_sigterm()
     expect since.exit_codes() == [0]
     expect checkpoint().at - since.at < 1000
+  })
+}
+
+test "time passes only while someone is in a cab" with scenarios {
+  with_server(() => {
+    clock_in(["ann"])
+    wait(1m)
+    expect send("ann", "\n").contains("Dawn in 360s. 0 in bed, 0 in the net. Time stands still")
+
+    expect send("ann", "crane a\n") == "* ann takes crane A.\n"
+    wait(31s)
+    expect receive("ann") == """
+      * Mo drifts out of the north-west door at a3, on level 3.
+      ! Mo, at c3 level 3 going east: FALLS off e3 in 9s
+      * Mo strolls off e3 and bounces in the net.
+
+      """
+
+    expect send("ann", "leave\n") == "* ann climbs down from crane A.\n"
+    board = send("ann", "look\n")
+    expect board.contains("0 in bed, 1 in the net.")
+    wait(1m)
+    expect send("ann", "look\n") == board
+  })
+}
+
+test "of the players who climb one crane at once, one gets it, until they go" with scenarios {
+  with_server(() => {
+    names: List<Text> = ["ann", "bob", "cat"]
+    clock_in(names)
+    replies = simulate(only: [], () => tasks.map(names, name => send(name, "crane b\n")))
+    expect replies.count(reply => reply.contains("? Someone else is working crane B.")) == 2
+
+    winner = replies.find_where(reply => not reply.contains("?")) else panic("nobody got it")
+    close(names[winner])
+    next = names[(winner + 1) % 3]
+    _ = receive(next)
+    expect send(next, "crane b\n") == "* {next} takes crane B.\n"
   })
 }

@@ -1,0 +1,66 @@
+// Who sits in which crane.
+import ./layout { Cab }
+
+// An operator who gives no order for this many ticks can be relieved by anyone.
+pub const doze_ticks = 120
+
+pub data Operator { name: Text, last_active: Size }
+
+pub type Cabs { pub readonly operators: Map<Cab, Operator> = Map() }
+  // Nobody sits in two cabs.
+  claim every cab, operator in @operators {
+    every other_cab, other in @operators { cab == other_cab or operator.name != other.name }
+  }
+
+pub fn Cabs.new() -> Cabs { Cabs {} }
+
+pub fn Cabs.cab_of(self, name: Str) -> Cab? {
+  claim every cab: Cab { (result == cab) == (@operators.get(cab)?.name == name) }
+
+  for cab, operator in @operators {
+    if operator.name == name { return cab }
+  }
+
+  none
+}
+
+// Moves a player into a cab, from any other. Returns false if someone else is at work there.
+pub fn Cabs.enter(edit self, name: Str, cab: Cab, now: Size) -> Bool {
+  claim result
+    == not ((old self).operators.get(cab) is some(sitting)
+      and sitting.name != name
+      and now < sitting.last_active + doze_ticks)
+  claim if result {
+    @operators.get(cab) == Operator { name, last_active: now }
+  } else {
+    self == old self
+  }
+
+  // Nobody in another cab loses it.
+  claim every other_cab, other in (old self).operators {
+    other_cab == cab or other.name == name or @operators.get(other_cab) == other
+  }
+
+  if @operators.get(cab) is some(sitting)
+      and sitting.name != name
+      and now - sitting.last_active < doze_ticks {
+    return false
+  }
+
+  @leave(name)
+  @operators[cab] = Operator { name, last_active: now }
+  true
+}
+
+pub fn Cabs.leave(edit self, name: Str) {
+  @operators.retain((_, operator) => operator.name != name)
+}
+
+// Returns the crane that this player may drive, and notes that they're at work.
+pub fn Cabs.take_controls(edit self, name: Str, now: Size) -> Cab? {
+  claim if result is some(cab) { (old self).operators.get(cab)?.name == name }
+
+  cab = try @cab_of(name)
+  @operators[cab] = Operator { name, last_active: now }
+  cab
+}

@@ -1,0 +1,16 @@
+test "a cab is its operator's until they've dozed off" {
+  var cabs = Cabs()
+  expect cabs.enter("ann", :a, 0)
+  expect not cabs.enter("bob", :a, 119)
+  expect cabs.take_controls("bob", 119) is none
+  expect cabs.take_controls("ann", 119) == :a
+  expect not cabs.enter("bob", :a, 238)
+  expect cabs.enter("bob", :a, 239)
+  expect cabs.take_controls("ann", 239) is none
+}
+
+test "moving to another cab frees the first" {
+  var cabs = Cabs()
+  expect cabs.enter("ann", :a, 0) and cabs.enter("ann", :b, 0) and cabs.enter("bob", :a, 0)
+  expect (cabs.cab_of("ann"), cabs.cab_of("bob")) == (:b, :a)
+}
