@@ -21,7 +21,9 @@ pub fn draw(tonight: Night, outlook: Forecast, seats: Cabs, viewer: Str) -> Text
   for cab in Cab.all {
     operator = seats.operators.get(cab)?.name else "free"
     lines.push("Crane {cab.letter} ({operator}): {words.position(tonight.site.girders[Int(cab)])}")
-    if outlook.lifts.get(cab) is some(lift) { lines.push("  {words.lift(lift)}") }
+    if not tonight.cranes[Int(cab)].orders.is_empty() {
+      lines.push("  {words.intention(tonight, outlook, cab)}")
+    }
   }
 
   for walk in outlook.walks { lines.push(words.walk(tonight, walk)) }

@@ -1,9 +1,14 @@
 // Reads the lines that players type.
+import ./crane { Count, Order }
 import ./layout { Cab }
+import ./space { Level, Square }
 
 const max_name_size = 16
 
-pub type Command = look | enter(Cab) | climb_down | say(Text) | quit
+// Orders for a crane, which go after those that it has unless it `stops_first`.
+pub data Plan { stops_first: Bool, orders: List<Order> }
+
+pub type Command = help | look | enter(Cab) | climb_down | drive(Plan) | say(Text) | quit
 
 // Why a line wasn't carried out, in words for the player who typed it.
 pub data Refusal { reason: Text }
@@ -31,10 +36,75 @@ pub fn parse(line: [u8]) -> Command fails Refusal {
 
   match text.lower_ascii().words().list() {
     [] | ["look"] => :look
+    ["help" | "?"] => :help
     ["crane", letter] =>
       :enter(Cab.from_name(letter) else fail Refusal { reason: "The cranes are A, B and C." })
     ["leave"] => :climb_down
     ["quit"] => :quit
-    else => fail Refusal { reason: "I don't know that command." }
+    else => :drive(parse_plan(text.lower_ascii()))
   }
 }
+
+fn parse_plan(text: Str) -> Plan fails Refusal {
+  var plan = Plan { stops_first: false, orders: [] }
+  for part in text.split(',') {
+    if part.trim() == "stop" {
+      if not plan.orders.is_empty() { fail Refusal { reason: "A stop has to come first." } }
+      plan.stops_first = true
+    } else {
+      plan.orders.push(parse_order(part.trim()))
+    }
+  }
+
+  plan
+}
+
+fn parse_order(text: Str) -> Order fails Refusal {
+  words = text.words().list()
+  match words {
+    ["swing", "left", ..] => :repeat(:swing_left, parse_count(words[2..]))
+    ["swing", "right", ..] => :repeat(:swing_right, parse_count(words[2..]))
+    ["turn", "left", ..] => :repeat(:turn_left, parse_count(words[2..]))
+    ["turn", "right", ..] => :repeat(:turn_right, parse_count(words[2..]))
+    ["extend", ..] => :repeat(:extend, parse_count(words[1..]))
+    ["retract", ..] => :repeat(:retract, parse_count(words[1..]))
+    ["raise", ..] => :repeat(:raise, parse_count(words[1..]))
+    ["lower", ..] => :repeat(:lower, parse_count(words[1..]))
+    ["wait", ..] => :wait(parse_count(words[1..]))
+    ["drop"] => :drop
+    ["to", name] =>
+      :hook_to(Square.from_name(name) else fail Refusal { reason: "Squares go from a1 to w13." })
+    ["level", number] => {
+      if number.to_int() is some(n) and Level.of(n) is some(level) { return :hoist_to(level) }
+      fail Refusal { reason: "Levels go from 1 to {space.top_level}." }
+    }
+    else => fail Refusal { reason: "I don't understand \"{text}\". Try help." }
+  }
+}
+
+fn parse_count(words: [Str]) -> Count fails Refusal {
+  if words.is_empty() { return 1 }
+  if words is [word] and word.to_int() is some(n) and Count.of(n) is some(count) { return count }
+  fail Refusal { reason: "A count is from 1 to {crane.max_count}. Put commas between orders." }
+}
+
+pub const help = """
+  Sleepers step straight ahead every 3s, and turn right when they bump into
+  something. They cross between girders only where two ends meet on one level.
+  Get them to a bed. One bang makes them restless, and a second wakes them.
+
+  crane A | B | C       climb into a cab         leave      climb down
+  look, or just Enter   see the site             say TEXT   talk to the crew
+  help                  see this again           quit       go home
+
+  Orders queue up. Put commas between them, as in: to g3, level 3
+  swing left|right [N]  around the mast (right is clockwise), 1s a square
+  extend|retract [N]    away from or toward the mast, 1s a square
+  raise|lower [N]       silently, 3s a level
+  turn left|right [N]   spin the girder a quarter turn, rider and all, in 1s
+  to SQUARE             swing and extend until the hook is there
+  level N               raise or lower until the girder is there
+  drop                  fall until it docks or lands, in 1s, with a BANG
+  wait [N]              do nothing for N seconds
+  stop                  forget all orders, as in: stop, raise 2
+  """

@@ -3,10 +3,11 @@
 import shared_state { SharedState, Tx, Visitor }
 import ./board
 import ./cabs { Cabs }
-import ./command { Command, Refusal }
+import ./command { Command, Plan, Refusal }
 import ./crew { Crew }
 import ./forecast
 import ./layout { Cab }
+import ./map
 import ./night { Night }
 import ./words
 
@@ -31,6 +32,7 @@ pub fn new(seed: u32) -> SharedState<Game> {
 pub fn Game.join(edit self, edit tx: Tx, name: Str) fails Refusal {
   if not @crew.add(name) { fail Refusal { reason: "That name is taken." } }
   @look(edit tx, name)
+  @crew.tell(edit tx, name, "Type help for the rules, or begin with: crane a")
   @crew.tell_everyone(edit tx, "* {name} clocks in.")
 }
 
@@ -40,11 +42,13 @@ pub fn Game.leave(edit self, edit tx: Tx, name: Str) {
   @crew.tell_everyone(edit tx, "* {name} clocks out.")
 }
 
-pub fn Game.run(edit self, edit tx: Tx, name: Str, command: Command) fails Refusal {
-  match command {
+pub fn Game.run(edit self, edit tx: Tx, name: Str, request: Command) fails Refusal {
+  match request {
+    :help => @crew.tell(edit tx, name, "{command.help}\n\n{map.legend}")
     :look => @look(edit tx, name)
     :enter(cab) => @enter_cab(edit tx, name, cab)
     :climb_down => @climb_down(edit tx, name)
+    :drive(plan) => @drive(edit tx, name, plan)
     :say(message) => @crew.tell_everyone(edit tx, "<{name}> {message}")
     :quit => @crew.say_goodbye(edit tx, name)
   }
@@ -66,6 +70,21 @@ fn Game.climb_down(edit self, edit tx: Tx, name: Str) fails Refusal {
   cab = @cabs.cab_of(name) else fail Refusal { reason: "You aren't in a crane." }
   @cabs.leave(name)
   @crew.tell_everyone(edit tx, "* {name} climbs down from crane {cab.letter}.")
+}
+
+// Everyone is told where the crane is going, and its operator sees what that does for the sleepers.
+fn Game.drive(edit self, edit tx: Tx, name: Str, plan: Plan) fails Refusal {
+  cab = @cabs.take_controls(name, @ticks)
+    else fail Refusal { reason: "Take a crane first, as in: crane a" }
+  if plan.stops_first { @night.stop(cab) }
+  @night.add_orders(cab, plan.orders) catch bad { fail Refusal { reason: words.bad_order(bad) } }
+
+  outlook = forecast.of(@night)
+  @crew.tell_everyone(
+    edit tx,
+    "* {name}: crane {cab.letter} {words.intention(@night, outlook, cab)}.",
+  )
+  for walk in outlook.walks { @crew.tell(edit tx, name, "  {words.walk(@night, walk)}") }
 }
 
 // Time stands still while the cabs are empty, so that a newcomer can read and plan in peace.

@@ -111,3 +111,57 @@ test "of the players who climb one crane at once, one gets it, until they go" wi
     expect send(next, "crane b\n") == "* {next} takes crane B.\n"
   })
 }
+
+test "a player bridges the first gap, and the sleeper gets to bed" with scenarios {
+  with_server(() => {
+    clock_in(["ann"])
+    _ = send("ann", "crane a\n")
+    reply = send("ann", "to g3, level 3\n")
+    expect reply.starts_with("* ann: crane A will be at g3 level 3 east-west in 9s.\n")
+    expect reply.contains(": reaches the bed at l3 in ")
+
+    wait(50s)
+    expect receive("ann") == """
+      * Crane A is still, at g3 level 3 east-west.
+      * Mo drifts out of the north-west door at a3, on level 3.
+      * Mo steps onto A's girder.
+      * Mo curls up in the bed at l3. Zzz.
+
+      """
+  })
+}
+
+test "two cranes that are sent to one square at once never both get there" with scenarios {
+  with_server(() => {
+    names: List<Text> = ["a", "b"]
+    clock_in(names)
+    _ = simulate(only: [], () => tasks.map(names, name => send(name, "crane {name}\nto i5\n")))
+    wait(5s)
+    heard = receive("a")
+    expect heard.contains("Crane A stops short of B's girder, at h5 level 5 east-west.")
+    expect heard.contains("Crane B stops short of A's girder, at k5 level 5 east-west.")
+  })
+}
+
+test "only an operator gives orders, and a refused line changes nothing" with scenarios {
+  with_server(() => {
+    clock_in(["ann", "bob"])
+    _ = send("ann", "crane a\nwait 5, raise 1\n")
+    _ = receive("bob")
+    expect send("bob", "stop\n") == "? Take a crane first, as in: crane a\n"
+    expect send("ann", "stop, to w1\n").starts_with("? Your hook can't get to w1.")
+    wait(9s)
+    expect receive("ann") == "* Crane A is still, at f5 level 6 east-west.\n"
+  })
+}
+
+test "a stop halts a crane where it is" with scenarios {
+  with_server(() => {
+    clock_in(["ann"])
+    _ = send("ann", "crane a\nlower 4\n")
+    wait(4s)
+    expect send("ann", "stop\n").starts_with("* ann: crane A is still, at f5 level 4 east-west.\n")
+    wait(8s)
+    expect send("ann", "look\n").contains("Crane A (ann): f5 level 4 east-west\n")
+  })
+}

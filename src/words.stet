@@ -1,7 +1,8 @@
 // Puts events and forecasts into words. A tick is called a second.
-import ./crane { Report }
-import ./forecast { Lift, Walk }
+import ./crane { BadOrder, Report }
+import ./forecast { Forecast, Lift, Walk }
 import ./girder { Girder }
+import ./jib
 import ./layout { Cab }
 import ./night { Event, Night, Tally }
 import ./site { Obstacle }
@@ -63,7 +64,24 @@ pub fn position(load: Girder) -> Text {
   "{load.middle.name()} level {load.level} {axis}"
 }
 
-pub fn lift(planned: Lift) -> Text {
+pub fn bad_order(bad: BadOrder) -> Text {
+  match bad {
+    :too_many => "A crane holds {crane.max_orders} orders at most."
+    :out_of_reach(square) => "Your hook can't get to {square.name()}. It reaches {jib.min_reach} to {jib.max_reach} squares from the mast."
+  }
+}
+
+// What a crane is going to do, to follow its name.
+pub fn intention(tonight: Night, outlook: Forecast, cab: Cab) -> Text {
+  if outlook.lifts.get(cab) is some(planned) { return lift(planned) }
+  if not tonight.cranes[Int(cab)].orders.is_empty() {
+    return "will be busy for the rest of the night"
+  }
+
+  "is still, at {position(tonight.site.girders[Int(cab)])}"
+}
+
+fn lift(planned: Lift) -> Text {
   ending = match planned.report {
     :finished => "will be"
     :stopped(cause) => "will STOP short of {obstacle(cause)}"

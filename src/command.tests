@@ -1,0 +1,42 @@
+test "every order can be typed, in any case and spacing" {
+  line = "STOP,swing left, swing  right 99 ,extend 2,retract,raise 3,lower,turn left,turn right 2,"
+    + "to G3,level 7,wait 5,drop"
+  orders: List<Order> = [
+    :repeat(:swing_left, 1),
+    :repeat(:swing_right, 99),
+    :repeat(:extend, 2),
+    :repeat(:retract, 1),
+    :repeat(:raise, 3),
+    :repeat(:lower, 1),
+    :repeat(:turn_left, 1),
+    :repeat(:turn_right, 2),
+    :hook_to(Square { x: 6, y: 2 }),
+    :hoist_to(7),
+    :wait(5),
+    :drop,
+  ]
+  expect parse(line) == :drive(Plan { stops_first: true, orders })
+}
+
+test "a line with any bad part is refused" {
+  line = each(
+    "swing",
+    "raise 0",
+    "raise -1",
+    "wait 100",
+    "wait 99999999999999999999",
+    "raise 1 lower 1",
+    "level 8",
+    "to x1",
+    "drop,",
+    "drop, stop",
+    "crane d",
+    "say",
+  )
+  expect parse(line) fails Refusal { .. }
+}
+
+test "no line makes the parser panic" (line: List<u8>) {
+  _ = parse(line) catch _ { :look }
+  _ = parse_name(line) catch _ { "" }
+}
