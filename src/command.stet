@@ -8,7 +8,7 @@ const max_name_size = 16
 // Orders for a crane, which go after those that it has unless it `stops_first`.
 pub data Plan { stops_first: Bool, orders: List<Order> }
 
-pub type Command = help | look | enter(Cab) | climb_down | drive(Plan) | say(Text) | quit
+pub type Command = help | look | watch | enter(Cab) | climb_down | drive(Plan) | say(Text) | quit
 
 // Why a line wasn't carried out, in words for the player who typed it.
 pub data Refusal { reason: Text }
@@ -37,6 +37,7 @@ pub fn parse(line: [u8]) -> Command fails Refusal {
   match text.lower_ascii().words().list() {
     [] | ["look"] => :look
     ["help" | "?"] => :help
+    ["watch"] => :watch
     ["crane", letter] =>
       :enter(Cab.from_name(letter) else fail Refusal { reason: "The cranes are A, B and C." })
     ["leave"] => :climb_down
@@ -95,7 +96,7 @@ pub const help = """
 
   crane A | B | C       climb into a cab         leave      climb down
   look, or just Enter   see the site             say TEXT   talk to the crew
-  help                  see this again           quit       go home
+  watch                 see it at every step     quit       go home
 
   Orders queue up. Put commas between them, as in: to g3, level 3
   swing left|right [N]  around the mast (right is clockwise), 1s a square

@@ -8,11 +8,17 @@ const output_added = tasks.Notify.new()
 // If `is_last` is set, the connection ends once the text has been sent.
 pub data Outbox { text: Text = "", is_last: Bool = false }
 
-pub type Crew { outboxes: Table<Text, Outbox> = Table() }
+pub type Crew {
+  outboxes: Table<Text, Outbox> = Table(),
+  watchers: Table<Text, ()> = Table(),  // who is sent the board at every footstep
+}
 
 pub fn Crew.new() -> Crew { Crew {} }
 
-pub fn Crew.visit_tables(edit self, edit visitor: Visitor) { @outboxes.visit(edit visitor) }
+pub fn Crew.visit_tables(edit self, edit visitor: Visitor) {
+  @outboxes.visit(edit visitor)
+  @watchers.visit(edit visitor)
+}
 
 // What wakes this player's connection when there's something to send.
 pub fn output_for(name: Str) -> tasks.Notify { output_added.derive_from_text(name) }
@@ -24,7 +30,18 @@ pub fn Crew.add(edit self, name: Str) -> Bool {
   true
 }
 
-pub fn Crew.remove(edit self, name: Str) { @outboxes.remove(name) }
+pub fn Crew.remove(edit self, name: Str) {
+  @outboxes.remove(name)
+  @watchers.remove(name)
+}
+
+// Returns whether they're now watching.
+pub fn Crew.toggle_watching(edit self, name: Str) -> Bool {
+  if @watchers.has(name) { @watchers.remove(name) } else { @watchers.put(name, ()) }
+  @watchers.has(name)
+}
+
+pub fn Crew.watcher_names(self) -> List<Text> { @watchers.keys() }
 
 pub fn Crew.tell(edit self, edit tx: Tx, name: Str, message: Str) {
   edit outbox = @outboxes.at_to_edit(name)

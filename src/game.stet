@@ -8,10 +8,9 @@ import ./crew { Crew }
 import ./forecast
 import ./layout { Cab }
 import ./map
-import ./night { Night }
+import ./night { Gap, Night }
 import ./words
 
-const first_gap = 42
 const warning_ticks = 9
 
 pub shared port Shared = SharedState<Game>
@@ -20,13 +19,17 @@ pub type Game {
   pub crew: Crew = Crew(),
   cabs: Cabs = Cabs(),
   night: Night,
+  night_number: Size = 1,
+  gap: Gap,
+  seed: u32,
   ticks: Size = 0,  // since the server started, not counting pauses
 }
 
 fn Game.visit_tables(edit self, edit visitor: Visitor) { @crew.visit_tables(edit visitor) }
 
 pub fn new(seed: u32) -> SharedState<Game> {
-  shared_state.new(Game { night: Night(night.schedule(seed, first_gap)) }, Game.visit_tables)
+  gap = night.longest_gap
+  shared_state.new(Game { night: Night(night.schedule(seed, gap)), gap, seed }, Game.visit_tables)
 }
 
 pub fn Game.join(edit self, edit tx: Tx, name: Str) fails Refusal {
@@ -46,6 +49,7 @@ pub fn Game.run(edit self, edit tx: Tx, name: Str, request: Command) fails Refus
   match request {
     :help => @crew.tell(edit tx, name, "{command.help}\n\n{map.legend}")
     :look => @look(edit tx, name)
+    :watch => @toggle_watching(edit tx, name)
     :enter(cab) => @enter_cab(edit tx, name, cab)
     :climb_down => @climb_down(edit tx, name)
     :drive(plan) => @drive(edit tx, name, plan)
@@ -56,6 +60,15 @@ pub fn Game.run(edit self, edit tx: Tx, name: Str, request: Command) fails Refus
 
 fn Game.look(edit self, edit tx: Tx, name: Str) {
   @crew.tell(edit tx, name, board.draw(@night, forecast.of(@night), @cabs, name))
+}
+
+fn Game.toggle_watching(edit self, edit tx: Tx, name: Str) {
+  is_watching = @crew.toggle_watching(name)
+  @crew.tell(
+    edit tx,
+    name,
+    if is_watching { "Watching. Type watch again to stop." } else { "Not watching." },
+  )
 }
 
 fn Game.enter_cab(edit self, edit tx: Tx, name: Str, cab: Cab) fails Refusal {
@@ -89,16 +102,36 @@ fn Game.drive(edit self, edit tx: Tx, name: Str, plan: Plan) fails Refusal {
 
 // Time stands still while the cabs are empty, so that a newcomer can read and plan in peace.
 pub fn Game.tick(edit self, edit tx: Tx) {
-  if @cabs.operators.is_empty() or @night.is_over() { return }
+  if @cabs.operators.is_empty() { return }
 
   @ticks += 1
   for event in @night.tick() {
     @crew.tell_everyone(edit tx, "* {words.event(@night, event)}")
   }
 
-  for walk in forecast.of(@night).walks {
+  if @night.is_over() { @begin_next_night(edit tx) }
+
+  outlook = forecast.of(@night)
+  if @night.now % night.ticks_per_step == 0 {
+    for name in @crew.watcher_names() {
+      @crew.tell(edit tx, name, board.draw(@night, outlook, @cabs, name))
+    }
+  }
+
+  for walk in outlook.walks {
     if walk.fate is :fell and walk.ticks == warning_ticks {
       @crew.tell_everyone(edit tx, "! {words.walk(@night, walk)}")
     }
   }
+}
+
+fn Game.begin_next_night(edit self, edit tx: Tx) {
+  @crew.tell_everyone(edit tx, "* Night {@night_number} is over: {words.tally(@night.tally)}.")
+  @gap = night.next_gap(@gap, @night.tally)
+  @night = Night(night.schedule(@seed + @night_number, @gap))
+  @night_number += 1
+  @crew.tell_everyone(
+    edit tx,
+    "* The day shift has parked the cranes. Night {@night_number} brings a sleeper every {@gap}s.",
+  )
 }

@@ -165,3 +165,45 @@ test "a stop halts a crane where it is" with scenarios {
     expect send("ann", "look\n").contains("Crane A (ann): f5 level 4 east-west\n")
   })
 }
+
+test "a night ends with its score, and the next starts afresh" with scenarios {
+  with_server(() => {
+    clock_in(["ann"])
+    _ = send("ann", "crane a\nto g3, level 3, wait 45, raise 1\n")
+    wait(275s)  // The last sleeper comes at 255s, and falls at 270s.
+    expect receive("ann").contains("""
+      * Night 1 is over: 1 in bed, 5 in the net.
+      * The day shift has parked the cranes. Night 2 brings a sleeper every 48s.
+      """)
+    expect send("ann", "look\n").contains("0 in bed, 0 in the net.\nCrane A (ann): f5 level 5")
+  })
+}
+
+test "a watcher is sent the board at every footstep, until they stop or go" with scenarios {
+  with_server(() => {
+    clock_in(["ann", "bob"])
+    _ = send("bob", "watch\n")
+    _ = send("ann", "crane a\n")
+    wait(9s)
+    expect receive("bob").count("Dawn in") == 3
+    expect receive("ann") == ""
+
+    expect send("bob", "watch\n") == "Not watching.\n"
+    _ = send("ann", "watch\n")
+    _ = send("bob", "crane b\n")
+    close("ann")
+    wait(9s)
+    expect receive("bob").count("Dawn in") == 0
+  })
+}
+
+test "a player who stops reading is dropped, and holds nobody up" with scenarios {
+  with_server(() => {
+    clock_in(["ann", "bob"])
+    _ = send("bob", "watch\n")
+    _ = send("ann", "crane a\n")
+    wait(10m)
+    heard = receive("ann")
+    expect heard.contains("* bob clocks out.\n") and heard.contains("* Night 2 is over")
+  })
+}

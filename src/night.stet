@@ -12,7 +12,11 @@ const first_arrival = 15
 const last_arrival = dawn - 60
 
 // The ticks from one sleeper's arrival to the next.
-pub type Gap = Int where 12 <= it <= 48
+pub type Gap = Int where shortest_gap <= it <= longest_gap
+
+const shortest_gap = 12
+pub const longest_gap = 48
+const gap_change = 9
 
 pub data Arrival { due: Int, door: Door }
 
@@ -48,6 +52,12 @@ pub fn schedule(seed: Int, gap: Gap) -> List<Arrival> {
   }
 
   arrivals
+}
+
+// The pace follows the crew, so that a newcomer isn't stuck with the one that experts left behind.
+pub fn next_gap(gap: Gap, tally: Tally) -> Gap {
+  if tally.in_bed > tally.in_net { return max(gap - gap_change, shortest_gap) }
+  min(gap + gap_change, longest_gap)
 }
 
 pub fn Night.new(take arrivals: List<Arrival>) -> Night {

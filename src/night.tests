@@ -69,3 +69,8 @@ test "sleepers come all night, and never twice running by one door" (seed: Int, 
     expect arrivals[i].due == arrivals[i - 1].due + gap and arrivals[i].door != arrivals[i - 1].door
   }
 }
+
+expect next_gap(48, Tally { in_bed: 4, in_net: 2 }) == 39
+expect next_gap(39, Tally { in_bed: 4, in_net: 4 }) == 48
+expect next_gap(48, Tally { in_bed: 0, in_net: 6 }) == 48
+expect next_gap(12, Tally { in_bed: 24, in_net: 0 }) == 12
