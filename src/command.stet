@@ -93,6 +93,7 @@ pub const help = """
   Sleepers step straight ahead every 3s, and turn right when they bump into
   something. They cross between girders only where two ends meet on one level.
   Get them to a bed. One bang makes them restless, and a second wakes them.
+  They keep walking while they ride, so a girder holds them for just 9s.
 
   crane A | B | C       climb into a cab         leave      climb down
   look, or just Enter   see the site             say TEXT   talk to the crew
@@ -103,7 +104,7 @@ pub const help = """
   extend|retract [N]    away from or toward the mast, 1s a square
   raise|lower [N]       silently, 3s a level
   turn left|right [N]   spin the girder a quarter turn, rider and all, in 1s
-  to SQUARE             swing and extend until the hook is there
+  to SQUARE             swing and extend until the hook is there, dodging nothing
   level N               raise or lower until the girder is there
   drop                  fall until it docks or lands, in 1s, with a BANG
   wait [N]              do nothing for N seconds

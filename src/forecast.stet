@@ -8,8 +8,16 @@ import ./space { Heading, Square }
 // Where a sleeper stands after a step, and which way they then face.
 pub data Footstep { square: Square, heading: Heading }
 
-// `ticks` is the time until the walk ends. It ends at the bed, or where they last stood.
-pub data Walk { id: Size, footsteps: List<Footstep>, ticks: Int, fate: Fate, square: Square }
+pub data Boarding { cab: Cab, ticks: Int }
+
+pub data Walk {
+  id: Size,
+  footsteps: List<Footstep>,
+  boarding: Boarding?,  // when they next step onto a load
+  ticks: Int,           // until the walk ends
+  fate: Fate,
+  square: Square,  // the bed, or where they last stood
+}
 
 // How a crane's orders will end, and where that leaves its load.
 pub data Lift { ticks: Int, report: Report, load: Girder }
@@ -22,13 +30,21 @@ pub data Forecast {
 pub fn of(present: Night) -> Forecast {
   var future = present, forecast = Forecast { walks: [], lifts: Map() }
   var footsteps = List.filled(present.arrivals.size, List<Footstep>())
+  var boardings = Map<Size, Boarding>()
   while not future.is_over() {
     events = future.tick()
     ticks = future.now - present.now
     for event in events {
       match event {
-        :leaves(id, fate, square) if id <= present.arrived =>
-          forecast.walks.push(Walk { id, footsteps: footsteps[id], ticks, fate, square })
+        :boards(id, cab) if not boardings.has(id) => boardings[id] = Boarding { cab, ticks }
+        :leaves(id, fate, square) if id <= present.arrived => forecast.walks.push(Walk {
+          id,
+          footsteps: footsteps[id],
+          boarding: boardings.get(id),
+          ticks,
+          fate,
+          square,
+        })
         :reports(cab, report)
           if future.cranes[Int(cab)].orders.is_empty() => forecast.lifts[cab] = Lift {
             ticks,

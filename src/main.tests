@@ -118,7 +118,7 @@ test "a player bridges the first gap, and the sleeper gets to bed" with scenario
     _ = send("ann", "crane a\n")
     reply = send("ann", "to g3, level 3\n")
     expect reply.starts_with("* ann: crane A will be at g3 level 3 east-west in 9s.\n")
-    expect reply.contains(": reaches the bed at l3 in ")
+    expect reply.ends_with(": boards A in 30s, reaches the bed at l3 in 48s\n")
 
     wait(50s)
     expect receive("ann") == """

@@ -84,7 +84,7 @@ pub fn intention(tonight: Night, outlook: Forecast, cab: Cab) -> Text {
 fn lift(planned: Lift) -> Text {
   ending = match planned.report {
     :finished => "will be"
-    :stopped(cause) => "will STOP short of {obstacle(cause)}"
+    :stopped(cause) => "will STOP short of {obstacle(cause)},"
     :landed_hard(_) => "will land hard"
   }
 
@@ -93,7 +93,8 @@ fn lift(planned: Lift) -> Text {
 
 // Such as "Mo, at c3 level 3 going east: FALLS off e3 in 9s".
 pub fn walk(tonight: Night, projected: Walk) -> Text {
-  "{sleeper_name(projected.id)}, {whereabouts(tonight, projected.id)}: {ending(projected)}"
+  boarding = projected.boarding.map(next => "boards {next.cab.letter} in {next.ticks}s, ") else ""
+  "{sleeper_name(projected.id)}, {whereabouts(tonight, projected.id)}: {boarding}{ending(projected)}"
 }
 
 fn whereabouts(tonight: Night, id: Size) -> Text {

@@ -13,7 +13,7 @@ test "a walk says where a sleeper is, and how it will end" {
   tonight.add_orders(:a, [:hook_to(at("g3")), :drop])
   for _ in 0..6 { _ = tonight.tick() }
   expect walk(tonight, forecast.of(tonight).walks[0])
-    == "Mo, at b3 level 3 going east, restless for 28s: reaches the bed at l3 in 30s"
+    == "Mo, at b3 level 3 going east, restless for 28s: boards A in 12s, reaches the bed at l3 in 30s"
 }
 
 test "a stop names what's in the way" {
