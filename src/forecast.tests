@@ -1,5 +1,10 @@
+import random
+import ./crane { Move, Order }
 import ./helpers { at, load_at }
-import ./night { Arrival }
+import ./map
+import ./night { Arrival, Event, Gap }
+import ./space { Level }
+import ./words
 
 // One sleeper has just come out of the north-west door, and two more are due.
 fn early_night() -> Night {
@@ -35,4 +40,72 @@ test "a girder that comes on the tick of the footstep is in time, and one tick l
   (delay, fate) = each((6, Fate.in_bed), (7, Fate.fell))
   tonight.add_orders(:a, [:wait(delay), :hoist_to(3), :hook_to(at("g3"))])
   expect of(tonight).walks[0].fate == fate
+}
+
+// A docking or a nudge, so that sleepers often get aboard and then have something happen to them.
+fn random_orders(cab: Cab, edit rng: random.Rng) -> List<Order> {
+  docks: List<(Str, Level)> = match cab {
+    :a => [("g3", 3), ("d7", 4)]
+    :b => [("g3", 3), ("q3", 5), ("n11", 2)]
+    :c => [("q3", 5), ("q11", 2)]
+  }
+
+  (square, level) = docks[rng.below(docks.size)]
+  match rng.below(4) {
+    0 => [:repeat(Move.all[rng.below(Move.all.size)], 1 + rng.below(3))]
+    1 => [:wait(1 + rng.below(9)), :drop]
+    else => [:hoist_to(7), :hook_to(at(square)), :hoist_to(level)]
+  }
+}
+
+test "the forecast comes true, and everyone who came is counted once" (seed: Int, gap: Gap) {
+  var rng = random.new(seed), tonight = Night(night.schedule(seed, gap)), events = List<Event>()
+  for _ in 0..rng.below(280) {
+    if rng.below(5) == 0 {
+      cab = Cab.all[rng.below(3)]
+      if tonight.cranes[Int(cab)].orders.is_empty() {
+        tonight.add_orders(cab, random_orders(cab, edit rng))
+      }
+    }
+
+    events.append(tonight.tick())
+  }
+
+  forecast = of(tonight)
+  expect tonight.site.sleepers.all(sleeper => forecast.walks.any(walk => walk.id == sleeper.id))
+
+  var ticks = 0, trails = Map<Int, List<Square>>()
+  while not tonight.is_over() {
+    happened = tonight.tick()
+    ticks += 1
+    for walk in forecast.walks {
+      expect happened.has(:leaves(walk.id, walk.fate, walk.square)) == (ticks == walk.ticks)
+    }
+
+    for cab, lift in forecast.lifts {
+      if ticks >= lift.ticks { expect tonight.site.girders[Int(cab)] == lift.load }
+    }
+
+    if tonight.now % 3 == 0 {
+      for sleeper in tonight.site.sleepers {
+        trails.get_or_insert(sleeper.id, []).push(tonight.site.square(sleeper.footing))
+      }
+    }
+
+    events.append(happened)
+  }
+
+  for walk in forecast.walks {
+    expect walk.footsteps.map(step => step.square) == (trails.get(walk.id) else [])
+  }
+
+  for id in 0..tonight.arrived {
+    expect events.count(event => event is :leaves(who, _, _) and who == id) == 1
+  }
+
+  expect tonight.tally.in_bed == events.count(event => event is :leaves(_, :in_bed, _))
+
+  // Whatever happened, it can be put into words and drawn.
+  for event in events { expect not words.event(tonight, event).is_empty() }
+  expect map.draw(tonight, forecast, none).lines().size == 14
 }
