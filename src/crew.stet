@@ -1,12 +1,19 @@
 // The players who are connected, and what each has yet to be sent.
-import shared_state { Table, Tx, Visitor }
+import shared_state { Queue, Table, Tx, Visitor }
 import tasks
 
-const max_outbox_size = 64 << 10  // A player who falls further behind than this is disconnected.
+// A player who falls further behind than this is disconnected. It has room for everyone to send
+// their longest line at once, twice over.
+const max_outbox_size = 256 << 10
 const output_added = tasks.Notify.new()
 
 // If `is_last` is set, the connection ends once the text has been sent.
-pub data Outbox { text: Text = "", is_last: Bool = false }
+pub data Delivery { text: Text, is_last: Bool }
+
+// This is a Queue and not one Text, which every change that added to it would have to copy.
+data Outbox { messages: Queue<Text> = Queue(), size: Size = 0, is_last: Bool = false }
+
+fn Outbox.visit_tables(edit self, edit visitor: Visitor) { @messages.visit(edit visitor) }
 
 pub type Crew {
   outboxes: Table<Text, Outbox> = Table(),
@@ -16,7 +23,7 @@ pub type Crew {
 pub fn Crew.new() -> Crew { Crew {} }
 
 pub fn Crew.visit_tables(edit self, edit visitor: Visitor) {
-  @outboxes.visit(edit visitor)
+  @outboxes.visit_with_rows(edit visitor, Outbox.visit_tables)
   @watchers.visit(edit visitor)
 }
 
@@ -46,9 +53,11 @@ pub fn Crew.watcher_names(self) -> List<Text> { @watchers.keys() }
 pub fn Crew.tell(edit self, edit tx: Tx, name: Str, message: Str) {
   edit outbox = @outboxes.at_to_edit(name)
   if outbox.is_last { return }
-  outbox.is_last = outbox.text.size + message.size > max_outbox_size
-  outbox.text.add(if outbox.is_last { "You fell too far behind. Goodbye." } else { message })
-  outbox.text.push('\n')
+  outbox.size += message.size
+  outbox.is_last = outbox.size > max_outbox_size
+  outbox.messages.push_back(
+    if outbox.is_last { "You fell too far behind. Goodbye." } else { message }
+  )
   tx.wake_all(output_for(name))
 }
 
@@ -56,10 +65,13 @@ pub fn Crew.tell_everyone(edit self, edit tx: Tx, message: Str) {
   for name in @outboxes.keys() { @tell(edit tx, name, message) }
 }
 
-pub fn Crew.has_output(self, name: Str) -> Bool { @outboxes.at(name).text != "" }
+pub fn Crew.has_output(self, name: Str) -> Bool { not @outboxes.at(name).messages.is_empty() }
 
-pub fn Crew.take_outbox(edit self, name: Str) -> Outbox {
-  replace(edit @outboxes.at_to_edit(name), Outbox {})
+pub fn Crew.take_outbox(edit self, name: Str) -> Delivery {
+  outbox = replace(edit @outboxes.at_to_edit(name), Outbox {})
+  var text: Text = ""
+  outbox.messages.each(message => text.add("{message}\n"))
+  Delivery { text, is_last: outbox.is_last }
 }
 
 pub fn Crew.say_goodbye(edit self, edit tx: Tx, name: Str) {

@@ -10,12 +10,13 @@ import ./game { Shared }
 const max_line_size = 400
 
 // Far faster than anyone types, but it keeps one client from flooding the others' outboxes.
-const pause_between_lines = 20ms
+fn pause_after(line: [u8]) -> Duration { 20ms + 1ms * line.size }
 
 pub const options: listener.Options = listener.Options {
+  max_connections: 256,  // Everything that one player says goes to all of them.
   shutdown_timeout: 4s,
   files_per_connection: 0,
-  memory_per_connection: 160 << 10,
+  memory_per_connection: 640 << 10,
   limits: tasks.Limits { cpu: :per_slice(10s), memory: 4 << 20 },
 }
 
@@ -30,11 +31,7 @@ pub fn handle_connection(edit connection: listener.Connection) {
   connection.send("DON'T WAKE THE SLEEPWALKER\n")
   player = clock_in(edit connection)
   connection.idle_timeout = forever  // A player may only watch. TCP keepalive drops a dead one.
-  loop {
-    outbox = shared_state.change(Shared, (state, _) => state.crew.take_outbox(player.name))
-    connection.send(outbox.text)
-    if outbox.is_last { return }
-
+  while deliver(edit connection, player.name) {
     connection.mark_idle()
     line = connection.read_line_or(
       max_line_size,
@@ -43,9 +40,17 @@ pub fn handle_connection(edit connection: listener.Connection) {
     ) else continue
 
     run_line(player.name, line)
+    if not deliver(edit connection, player.name) { return }
     connection.flush()
-    _ = tasks.sleep(pause_between_lines)
+    _ = tasks.sleep(pause_after(line))
   }
+}
+
+// Sends what's in the player's outbox, and returns whether the connection should stay open.
+fn deliver(edit connection: listener.Connection, name: Str) -> Bool {
+  delivery = shared_state.change(Shared, (state, _) => state.crew.take_outbox(name))
+  connection.send(delivery.text)
+  not delivery.is_last
 }
 
 fn clock_in(edit connection: listener.Connection) -> Player {

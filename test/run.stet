@@ -5,19 +5,38 @@ import exec
 import net
 import settings
 
+const max_players = 256
+
 fn main() {
   program = Env.get("PROGRAM") else panic("PROGRAM isn't set")
   port = settings.port("PORT") else panic("PORT isn't set")
-  command = exec.any_program(program, ["--listen", "127.0.0.1:{port}"])
+  command = exec.any_program(program, ["--listen", "127.0.0.1:{port}", "--tick", "100ms"])
   :started(server) = exec.start(command, exec.Start { output: :pipe, error: :inherit })
     else panic("the server didn't start")
   if Exec.stream(server, :output)?.next() is none { panic("the server didn't start") }
 
-  player = net.connect("127.0.0.1", port)
-  player.add("ann\nsay hello\n".bytes)
-  read_until(player, "<ann> hello")
+  // The site fills up, and everyone but ann watches.
+  player = clock_in(port, "ann")
+  watchers = List.filled_by(max_players - 1, i => clock_in(port, "watcher{i}"))
+  for watcher in watchers { watcher.add("watch\n".bytes) }
+  read_until(net.connect("127.0.0.1", port), "The site is full.")
+
+  // Everyone sends the longest line that's allowed, at once, and nobody is dropped for it.
+  for watcher in watchers { watcher.add("say {"z".repeat(396)}\n".bytes) }
+
+  // She plays the README's example.
+  player.add("crane a\nto g3, level 3\n".bytes)
+  read_until(player, "Mo curls up in the bed at l3.")
+  for watcher in watchers { read_until(watcher, "Mo curls up in the bed at l3.") }
 
   if exec.stop(server, :term, 10s) is not :exited(0) { panic("the server didn't stop cleanly") }
+}
+
+fn clock_in(port: net.Port, name: Str) -> net.Conn {
+  client = net.connect("127.0.0.1", port)
+  client.add("{name}\n".bytes)
+  read_until(client, "* {name} clocks in.")
+  client
 }
 
 fn read_until(client: net.Conn, wanted: Str) {
