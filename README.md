@@ -37,7 +37,7 @@ NOTES.md has the finer rules.
 
 ## What's proved, and what's only tested
 Proved:
-- No girder or cable is ever inside another girder, a column, a mast or a bed. Every sleeper stands on a girder, clear of those things and of other sleepers. The building's starting plan is checked as each night begins.
+- No girder or cable is ever inside another girder, a column, a mast or a bed. Every sleeper stands on a girder, and is never inside any of those four or on the same spot as another sleeper. The building's starting plan is checked as each night begins.
 - A load moves only if the space that it, its cable and its riders sweep is free. Otherwise nothing moves.
 - A sleeper's step goes one square straight ahead on the same level, or turns them right because something is there, or takes them off the site. They change girders only from an end to an end.
 - When a load moves, its riders keep their spots on it and turn with it. No other girder or sleeper moves.
