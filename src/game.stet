@@ -2,7 +2,7 @@
 // runs on a draft, so if it's refused or panics, the state stays as it was.
 import shared_state { SharedState, Tx, Visitor }
 import ./board
-import ./cabs { Cabs }
+import ./cabs { Cabs, Operator }
 import ./command { Command, Plan, Refusal }
 import ./crew { Crew }
 import ./forecast
@@ -24,6 +24,10 @@ pub type Game {
   seed: u32,
   ticks: Size = 0,  // since the server started, not counting pauses
 }
+  // Only a tick moves the clock that operators doze by.
+  claim every method except [tick] { @ticks == old @ticks }
+  // Only a player's own command, or their going, changes who sits where.
+  claim every pub method except [run, leave] { identical(@cabs, old @cabs) }
 
 fn Game.visit_tables(edit self, edit visitor: Visitor) { @crew.visit_tables(edit visitor) }
 
@@ -40,12 +44,47 @@ pub fn Game.join(edit self, edit tx: Tx, name: Str) fails Refusal {
 }
 
 pub fn Game.leave(edit self, edit tx: Tx, name: Str) {
+  // They give up their own cab, and nobody else's.
+  claim every cab: Cab {
+    sitting = (old @cabs).operators.get(cab)
+    @cabs.operators.get(cab) == if sitting?.name == name { none } else { sitting }
+  }
+
   @cabs.leave(name)
   @crew.remove(name)
   @crew.tell_everyone(edit tx, "* {name} clocks out.")
 }
 
 pub fn Game.run(edit self, edit tx: Tx, name: Str, request: Command) fails Refusal {
+  spec seated = (old @cabs).operators
+
+  // Whatever others type, an operator keeps their cab for 120 seconds after their last order.
+  claim every cab, operator in seated {
+    if operator.name != name and @ticks < operator.last_active + 120 {
+      @cabs.operators.get(cab) == operator
+    }
+  }
+
+  // Those seconds start again on climbing in and at each order, and at nothing else.
+  claim every cab: Cab {
+    is_mine = seated.get(cab)?.name == name
+    at_work = Operator { name, last_active: @ticks }
+    if succeeds {
+      @cabs.operators.get(cab) == match request {
+        :enter(wanted) if wanted == cab => at_work
+        :drive(_) if is_mine => at_work
+        :enter(_) | :climb_down if is_mine => none
+        else => seated.get(cab)
+      }
+    }
+  }
+
+  // Once they're up, or if the cab is empty, it goes to whoever asks.
+  claim if request is :enter(cab)
+      and not (seated.get(cab) is some(operator) and @ticks < operator.last_active + 120) {
+    succeeds
+  }
+
   match request {
     :help => @crew.tell(edit tx, name, "{command.help}\n\n{map.legend}")
     :look => @look(edit tx, name)
@@ -102,6 +141,15 @@ fn Game.drive(edit self, edit tx: Tx, name: Str, plan: Plan) fails Refusal {
 
 // Time stands still while the cabs are empty, so that a newcomer can read and plan in peace.
 pub fn Game.tick(edit self, edit tx: Tx) {
+  claim @ticks == old @ticks + if @cabs.operators.is_empty() { 0 } else { 1 }
+
+  // The night keeps the same time, until the next one takes its place.
+  claim if @night_number == old @night_number {
+    @night.now - (old @night).now == @ticks - old @ticks
+  } else {
+    @night.now == 0
+  }
+
   if @cabs.operators.is_empty() { return }
 
   @ticks += 1

@@ -112,6 +112,39 @@ test "of the players who climb one crane at once, one gets it, until they go" wi
   })
 }
 
+fn seconds_to_dawn(viewer: Str) -> Int {
+  board = send(viewer, "look\n")
+  rest = board.cut_text("Dawn in ").1 else panic("the board doesn't show the time")
+  rest.cut('s').0.to_int() else panic("the time isn't a number")
+}
+
+// Returns just after the tick that leaves this many seconds on bob's board.
+fn wait_until_dawn_is_in(seconds: Int) {
+  wait(1s * (seconds_to_dawn("bob") - seconds - 1))
+  while seconds_to_dawn("bob") > seconds {}
+}
+
+test "an operator is relieved 120 seconds after their last order, and no sooner" with scenarios {
+  last_line = each("wait\n", "stop\n", "crane a\n")
+  with_server(() => {
+    clock_in(["ann", "bob"])
+    _ = send("ann", "crane a\n")
+    wait_until_dawn_is_in(230)
+    _ = send("ann", last_line)
+    expect send("bob", "crane a\n").contains("? Someone else is working crane A.")
+
+    // A look, a word or a refused line isn't an order.
+    wait_until_dawn_is_in(200)
+    expect send("ann", "look\nsay hi\nto w1\n").contains("? Your hook can't get to w1.")
+
+    wait_until_dawn_is_in(111)
+    expect send("bob", "crane a\n") == "? Someone else is working crane A.\n"
+    wait_until_dawn_is_in(110)
+    expect send("bob", "crane a\n") == "* bob takes crane A.\n"
+    expect send("ann", "raise\n").ends_with("? Take a crane first, as in: crane a\n")
+  })
+}
+
 test "a player bridges the first gap, and the sleeper gets to bed" with scenarios {
   with_server(() => {
     clock_in(["ann"])
