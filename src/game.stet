@@ -28,6 +28,8 @@ pub type Game {
   claim every method except [tick] { @ticks == old @ticks }
   // Only a player's own command, or their going, changes who sits where.
   claim every pub method except [run, leave] { identical(@cabs, old @cabs) }
+  // Only a command or a tick changes the night.
+  claim every pub method except [run, tick] { @night == old @night }
 
 fn Game.visit_tables(edit self, edit visitor: Visitor) { @crew.visit_tables(edit visitor) }
 
@@ -83,6 +85,19 @@ pub fn Game.run(edit self, edit tx: Tx, name: Str, request: Command) fails Refus
   claim if request is :enter(cab)
       and not (seated.get(cab) is some(operator) and @ticks < operator.last_active + 120) {
     succeeds
+  }
+
+  // A command changes nothing in the night but the cranes' orders.
+  claim @night.is_same_but_for_cranes(old @night)
+
+  // A player's orders go to the crane that they sit in. No command touches any other.
+  claim every cab: Cab {
+    (was, crane) = ((old @night).cranes[Int(cab)], @night.cranes[Int(cab)])
+    if request is :drive(plan) and seated.get(cab)?.name == name {
+      fails or crane.orders == if plan.stops_first { plan.orders } else { was.orders + plan.orders }
+    } else {
+      crane == was
+    }
   }
 
   match request {
@@ -143,11 +158,13 @@ fn Game.drive(edit self, edit tx: Tx, name: Str, plan: Plan) fails Refusal {
 pub fn Game.tick(edit self, edit tx: Tx) {
   claim @ticks == old @ticks + if @cabs.operators.is_empty() { 0 } else { 1 }
 
-  // The night keeps the same time, until the next one takes its place.
-  claim if @night_number == old @night_number {
-    @night.now - (old @night).now == @ticks - old @ticks
-  } else {
+  // The night goes on by that one tick and no more, until the next night takes its place.
+  claim if @cabs.operators.is_empty() {
+    @night == old @night
+  } else if ticked(old @night).is_over() {
     @night.now == 0
+  } else {
+    @night == ticked(old @night)
   }
 
   if @cabs.operators.is_empty() { return }
@@ -171,6 +188,12 @@ pub fn Game.tick(edit self, edit tx: Tx) {
       @crew.tell_everyone(edit tx, "! {words.walk(@night, walk)}")
     }
   }
+}
+
+// A claim can't call Night.tick itself, since that edits the night.
+fn ticked(take tonight: Night) -> Night {
+  _ = tonight.tick()
+  tonight
 }
 
 fn Game.begin_next_night(edit self, edit tx: Tx) {

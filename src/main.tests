@@ -188,6 +188,25 @@ test "only an operator gives orders, and a refused line changes nothing" with sc
   })
 }
 
+test "operators who give orders at once each drive only their own crane" with scenarios {
+  with_server(() => {
+    clock_in(["ann", "bob", "cat"])
+    lines: List<(Text, Text)> = [
+      ("ann", "crane c\nraise\nturn left\n"),
+      ("bob", "crane a\nraise\nstop, lower\n"),
+      ("cat", "crane b\nraise\nstop\n"),
+    ]
+
+    _ = simulate(only: [], () => tasks.map(lines, ((name, text)) => send(name, text)))
+    wait(9s)
+    expect send("ann", "look\n").contains("""
+      Crane A (bob): f5 level 4 east-west
+      Crane B (cat): l5 level 5 east-west
+      Crane C (ann): r9 level 6 north-south
+      """)
+  })
+}
+
 test "a stop halts a crane where it is" with scenarios {
   with_server(() => {
     clock_in(["ann"])

@@ -42,6 +42,8 @@ pub type Night {
 }
   // Everyone who has come is still walking, or is counted in one place.
   claim @arrived == @site.sleepers.size + @tally.in_bed + @tally.in_net
+  // Each cab has a crane, which carries that cab's load.
+  claim @cranes.size == Cab.all.size and every i, crane in @cranes { crane.load == i }
 
 // The first sleeper takes the easiest door, and no two in a row take the same one.
 pub fn schedule(seed: Int, gap: Gap) -> List<Arrival> {
@@ -68,6 +70,11 @@ pub fn Night.is_over(self) -> Bool {
   @now >= dawn or (@arrived == @arrivals.size and @site.sleepers.is_empty())
 }
 
+pub spec fn Night.is_same_but_for_cranes(self, other: Night) -> Bool {
+  (@site, @arrivals, @arrived, @tally, @now)
+    == (other.site, other.arrivals, other.arrived, other.tally, other.now)
+}
+
 pub fn Night.add_orders(edit self, cab: Cab, orders: [Order]) {
   @cranes[Int(cab)].add_orders(orders)
 }
@@ -76,6 +83,8 @@ pub fn Night.stop(edit self, cab: Cab) { @cranes[Int(cab)].stop() }
 
 // The cranes move first, so a girder that arrives on the tick of a footstep is just in time.
 pub fn Night.tick(edit self) -> List<Event> {
+  claim @now == old @now + 1
+
   var events = List<Event>()
   @now += 1
   for cab in Cab.all { @work(cab, edit events) }
