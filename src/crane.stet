@@ -1,7 +1,7 @@
 // A crane works through its orders by itself, a tick at a time.
 import ./girder { Girder, Motion }
 import ./jib
-import ./site { Noise, Obstacle, Site }
+import ./site { Noise, Obstacle, Site, Sleeper }
 import ./space { Level, Square }
 
 pub const max_orders = 32
@@ -50,6 +50,20 @@ pub fn Crane.work(edit self, edit site: Site) -> Report? {
   claim site.sleepers.size == (old site).sleepers.size
     and site.girders.size == (old site).girders.size
   claim every i in 0..site.girders.size { i == @load or site.girders[i] == (old site).girders[i] }
+
+  // Everyone keeps their spot on their girder. At most, they turn with it.
+  claim every i, was in (old site).sleepers {
+    site.sleepers[i] == Sleeper { ..was, heading: site.sleepers[i].heading }
+  }
+
+  // A load never comes down faster than a level at a time without a bang. That carries 2 squares
+  // from the hook, and 2 more for each level.
+  claim if result is some(:landed_hard(noise)) {
+    fallen = (old site).girders[@load].level - site.girders[@load].level
+    fallen >= 1 and noise.square == site.girders[@load].middle and noise.range == 2 + 2 * fallen
+  } else {
+    every i, was in (old site).girders { site.girders[i].level >= was.level - 1 }
+  }
 
   if @orders.is_empty() { return none }
   @skip_reached_goals(site.girders[@load])

@@ -42,6 +42,10 @@ pub type Night {
 }
   // Everyone who has come is still walking, or is counted in one place.
   claim @arrived == @site.sleepers.size + @tally.in_bed + @tally.in_net
+  // Those who are out are in the order that they came, so nobody is out twice.
+  claim every i, sleeper in @site.sleepers {
+    sleeper.id < @arrived and every j in 0..i { @site.sleepers[j].id < sleeper.id }
+  }
   // Each cab has a crane, which carries that cab's load.
   claim @cranes.size == Cab.all.size and every i, crane in @cranes { crane.load == i }
 
@@ -84,6 +88,7 @@ pub fn Night.stop(edit self, cab: Cab) { @cranes[Int(cab)].stop() }
 // The cranes move first, so a girder that arrives on the tick of a footstep is just in time.
 pub fn Night.tick(edit self) -> List<Event> {
   claim @now == old @now + 1
+  claim never uses Site.disturb except [Night.disturb_everyone]
 
   var events = List<Event>()
   @now += 1
@@ -95,13 +100,33 @@ pub fn Night.tick(edit self) -> List<Event> {
 }
 
 fn Night.work(edit self, cab: Cab, edit events: List<Event>) {
+  // Each hard landing is heard, once, and nothing else is.
+  claim after Crane.work returned some(:landed_hard(noise)) {
+    Night.disturb_everyone(noise: noise) called
+  }
+
+  claim before Night.disturb_everyone(_, noise, _) {
+    Crane.work returned some(:landed_hard(noise)) and Night.disturb_everyone never called
+  }
+
   report = @cranes[Int(cab)].work(edit @site) else return
   events.push(:reports(cab, report))
   if report is :landed_hard(noise) { @disturb_everyone(noise, edit events) }
 }
 
 fn Night.disturb_everyone(edit self, noise: Noise, edit events: List<Event>) {
+  spec before = old @site
+
+  // The noise reaches everyone in its range, once, and nobody else.
+  claim @site.sleepers
+    == before.sleepers.flat_map(sleeper => after_noise(before, sleeper, noise, @now))
+
   for index in reverse 0..@site.sleepers.size {
+    invariant @site.girders == before.girders and @now == old @now
+    invariant @site.sleepers
+      == before.sleepers[..index]
+        + before.sleepers[index..].flat_map(sleeper => after_noise(before, sleeper, noise, @now))
+
     Sleeper { id, footing, .. } = @site.sleepers[index]
     square = @site.square(footing)
     match @site.disturb(index, noise, @now) {
@@ -110,6 +135,12 @@ fn Night.disturb_everyone(edit self, noise: Noise, edit events: List<Event>) {
       some(:wakes) => events.push(@tally.count(id, :woken, square))
     }
   }
+}
+
+// The sleeper as a noise leaves them, or nobody if it wakes them.
+spec fn after_noise(before: Site, sleeper: Sleeper, noise: Noise, now: Size) -> [Sleeper] {
+  if before.square(sleeper.footing).distance_to(noise.square) > noise.range { return [sleeper] }
+  if now < sleeper.restless_until { [] } else { [Sleeper { ..sleeper, restless_until: now + 30 }] }
 }
 
 // Those who came first step first, so that someone right behind them doesn't bump into them.

@@ -48,6 +48,21 @@ test "one hard landing stirs a sleeper, and a second wakes them" {
   expect fate_from(:north_west, [(:a, once + [:repeat(:raise, 1), :drop])]) == :woken
 }
 
+test "a bang reaches everyone in range, and a second one wakes them all" {
+  doors = [Door.north_west, :north_east, :south_west, :south_east]
+  var night = Night(doors.map(door => Arrival { due: 0, door }))
+  for _ in doors { _ = night.tick() }
+
+  // Each load falls four levels, and is heard for 10 squares.
+  night.add_orders(:a, [:drop])
+  expect night.tick()[1..] == [Event.stirs(2), :stirs(0)]
+  night.add_orders(:b, [:drop])
+  expect night.tick()[1..]
+    == [Event.leaves(2, :woken, at("d13")), :stirs(1), :leaves(0, :woken, at("b3"))]
+  expect night.site.sleepers.map(sleeper => (sleeper.id, sleeper.restless_until))
+    == [(1, 36), (3, 0)]
+}
+
 test "the net takes whoever is still out at dawn" {
   var night = Night([Arrival { due: dawn - 3, door: :north_west }]), last = List<Event>()
   while not night.is_over() { last = night.tick() }
