@@ -88,6 +88,18 @@ pub fn Night.stop(edit self, cab: Cab) { @cranes[Int(cab)].stop() }
 // The cranes move first, so a girder that arrives on the tick of a footstep is just in time.
 pub fn Night.tick(edit self) -> List<Event> {
   claim @now == old @now + 1
+
+  // Each crane works once, from A to C.
+  claim Night.work.calls.size == Cab.all.size
+  claim before Night.work(_, cab, _) { Int(cab) == Night.work.calls.size }
+
+  // Then, on every third tick, everyone takes one step.
+  claim Night.walk_everyone.calls.size == if @now % 3 == 0 { 1 } else { 0 }
+  claim before Night.walk_everyone { Night.work.calls.size == Cab.all.size }
+
+  // There's no other way for a load to move, or for a sleeper to step or hear.
+  claim never uses Site.move_load except [Night.work]
+  claim never uses Site.walk except [Night.walk_everyone]
   claim never uses Site.disturb except [Night.disturb_everyone]
 
   var events = List<Event>()
@@ -100,6 +112,8 @@ pub fn Night.tick(edit self) -> List<Event> {
 }
 
 fn Night.work(edit self, cab: Cab, edit events: List<Event>) {
+  claim Crane.work.calls.size == 1
+
   // Each hard landing is heard, once, and nothing else is.
   claim after Crane.work returned some(:landed_hard(noise)) {
     Night.disturb_everyone(noise: noise) called
@@ -145,8 +159,36 @@ spec fn after_noise(before: Site, sleeper: Sleeper, noise: Noise, now: Size) -> 
 
 // Those who came first step first, so that someone right behind them doesn't bump into them.
 fn Night.walk_everyone(edit self, edit events: List<Event>) {
+  spec before = old @site
+
+  // There's one step for each sleeper. Whoever is still out has taken theirs.
+  claim Site.walk.calls.size == before.sleepers.size
+  claim every sleeper in @site.sleepers {
+    any was in before.sleepers { has_stepped(before, was, sleeper) }
+  }
+
+  // Whoever isn't has been given the fate that lay ahead of them.
+  claim every was in before.sleepers {
+    any sleeper in @site.sleepers { sleeper.id == was.id } or events.has(last_step(before, was))
+  }
+
   var index = 0
   while index < @site.sleepers.size {
+    spec done = before.sleepers.size - (@site.sleepers.size - index)
+
+    invariant @site.girders == before.girders and @site.fixtures == before.fixtures
+    invariant 0 <= index <= @site.sleepers.size <= before.sleepers.size
+    invariant Site.walk.calls.size == done
+    invariant @site.sleepers[index..] == before.sleepers[done..]
+    invariant every i in 0..index {
+      any was in before.sleepers { has_stepped(before, was, @site.sleepers[i]) }
+    }
+
+    invariant every j in 0..done {
+      any i in 0..index { @site.sleepers[i].id == before.sleepers[j].id }
+        or events.has(last_step(before, before.sleepers[j]))
+    }
+
     Sleeper { id, footing, heading, .. } = @site.sleepers[index]
     ahead = @site.square(footing).moved(heading)
     match @site.walk(index) {
@@ -161,6 +203,24 @@ fn Night.walk_everyone(edit self, edit events: List<Event>) {
       :goes_to_bed => events.push(@tally.count(id, :in_bed, ahead))
       :falls => events.push(@tally.count(id, :fell, @site.square(footing)))
     }
+  }
+}
+
+// Whether they've either turned right on the spot, or gone one square straight ahead.
+spec fn has_stepped(before: Site, was: Sleeper, sleeper: Sleeper) -> Bool {
+  sleeper == Sleeper { ..was, heading: was.heading.right() }
+    or (sleeper == Sleeper { ..was, footing: sleeper.footing }
+      and before.square(sleeper.footing) == before.square(was.footing).moved(was.heading))
+}
+
+// What becomes of a sleeper whose next step takes them off the site.
+spec fn last_step(before: Site, sleeper: Sleeper) -> Event {
+  here = before.square(sleeper.footing)
+  ahead = here.moved(sleeper.heading)
+  if before.has_bed_at(ahead, before.level(sleeper.footing)) {
+    :leaves(sleeper.id, :in_bed, ahead)
+  } else {
+    :leaves(sleeper.id, :fell, here)
   }
 }
 

@@ -63,6 +63,21 @@ test "a bang reaches everyone in range, and a second one wakes them all" {
     == [(1, 36), (3, 0)]
 }
 
+test "nobody misses a step when the sleeper before them falls or gets to bed" {
+  (fate, last_tick) = each((Fate.fell, 18), (Fate.in_bed, 36))
+  var night = Night([
+    Arrival { due: 3, door: :north_west },
+    Arrival { due: last_tick - 6, door: :north_east },
+    Arrival { due: last_tick - 3, door: :south_west },
+  ])
+
+  if fate is :in_bed { night.add_orders(:a, [:hook_to(at("g3")), :hoist_to(3)]) }
+  for _ in 1..last_tick { _ = night.tick() }
+  expect night.tick() is [:leaves(0, ending, _)] and ending == fate
+  expect night.site.sleepers.map(sleeper => night.site.square(sleeper.footing))
+    == [at("u3"), at("d12")]
+}
+
 test "the net takes whoever is still out at dawn" {
   var night = Night([Arrival { due: dawn - 3, door: :north_west }]), last = List<Event>()
   while not night.is_over() { last = night.tick() }

@@ -122,7 +122,9 @@ fn Site.next_step(self, sleeper: Sleeper) -> Step {
   if @has_bed_at(ahead, underfoot.level) { :goes_to_bed } else { :falls }
 }
 
-fn Site.has_bed_at(self, square: Square, level: Level) -> Bool {
+pub fn Site.has_bed_at(self, square: Square, level: Level) -> Bool {
+  claim result == (square.is_on_site() and @fixtures.has(Fixture { kind: :bed(level), square }))
+
   @fixtures.any(fixture => fixture.square == square and fixture.kind == :bed(level))
 }
 
@@ -151,12 +153,15 @@ pub fn Site.walk(edit self, index: Size) -> Step {
     before.is_at_end(walker.footing) and before.is_at_end(footing)
   }
 
-  // They bump only if something is there, and fall only if no girder is.
+  // They bump only if something is there, and fall only if no girder or bed is.
   claim if result is :bumps {
     before.has_girder_at(ahead, level) or not before.has_room(Zone.at(ahead, level + 1))
   }
 
-  claim if result is :falls { not before.has_girder_at(ahead, level) }
+  claim if result is :falls {
+    not before.has_girder_at(ahead, level) and not before.has_bed_at(ahead, level)
+  }
+
   claim if result is :goes_to_bed { @fixtures.has(Fixture { kind: :bed(level), square: ahead }) }
 
   step = @next_step(@sleepers[index])
