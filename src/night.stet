@@ -97,6 +97,10 @@ pub fn Night.tick(edit self) -> List<Event> {
   claim Night.walk_everyone.calls.size == if @now % 3 == 0 { 1 } else { 0 }
   claim before Night.walk_everyone { Night.work.calls.size == Cab.all.size }
 
+  // The score goes up by just the fates that are announced, and nobody is left out at dawn.
+  claim is_scored(old @tally, [], @tally, result)
+  claim if @now == dawn { @site.sleepers.is_empty() }
+
   // There's no other way for a load to move, or for a sleeper to step or hear.
   claim never uses Site.move_load except [Night.work]
   claim never uses Site.walk except [Night.walk_everyone]
@@ -113,6 +117,7 @@ pub fn Night.tick(edit self) -> List<Event> {
 
 fn Night.work(edit self, cab: Cab, edit events: List<Event>) {
   claim Crane.work.calls.size == 1
+  claim is_scored(old @tally, old events, @tally, events)
 
   // Each hard landing is heard, once, and nothing else is.
   claim after Crane.work returned some(:landed_hard(noise)) {
@@ -131,11 +136,15 @@ fn Night.work(edit self, cab: Cab, edit events: List<Event>) {
 fn Night.disturb_everyone(edit self, noise: Noise, edit events: List<Event>) {
   spec before = old @site
 
+  claim is_scored(old @tally, old events, @tally, events)
+  claim @tally.in_bed == (old @tally).in_bed
+
   // The noise reaches everyone in its range, once, and nobody else.
   claim @site.sleepers
     == before.sleepers.flat_map(sleeper => after_noise(before, sleeper, noise, @now))
 
   for index in reverse 0..@site.sleepers.size {
+    invariant is_scored(old @tally, old events, @tally, events)
     invariant @site.girders == before.girders and @now == old @now
     invariant @site.sleepers
       == before.sleepers[..index]
@@ -161,6 +170,8 @@ spec fn after_noise(before: Site, sleeper: Sleeper, noise: Noise, now: Size) -> 
 fn Night.walk_everyone(edit self, edit events: List<Event>) {
   spec before = old @site
 
+  claim is_scored(old @tally, old events, @tally, events)
+
   // There's one step for each sleeper. Whoever is still out has taken theirs.
   claim Site.walk.calls.size == before.sleepers.size
   claim every sleeper in @site.sleepers {
@@ -176,6 +187,7 @@ fn Night.walk_everyone(edit self, edit events: List<Event>) {
   while index < @site.sleepers.size {
     spec done = before.sleepers.size - (@site.sleepers.size - index)
 
+    invariant is_scored(old @tally, old events, @tally, events)
     invariant @site.girders == before.girders and @site.fixtures == before.fixtures
     invariant 0 <= index <= @site.sleepers.size <= before.sleepers.size
     invariant Site.walk.calls.size == done
@@ -235,11 +247,27 @@ fn Night.admit_next(edit self, edit events: List<Event>) {
 }
 
 fn Night.clear_site(edit self, edit events: List<Event>) {
+  claim @tally.in_net == (old @tally).in_net + (old @site).sleepers.size
+
   for sleeper in @site.sleepers {
     events.push(@tally.count(sleeper.id, :out_at_dawn, @site.square(sleeper.footing)))
   }
 
   @site.remove_sleepers()
+}
+
+// Whether the score has grown by as many of each fate as the list of events has.
+spec fn is_scored(was: Tally, earlier: [Event], tally: Tally, events: [Event]) -> Bool {
+  tally.in_bed - was.in_bed == sent_to_bed(events) - sent_to_bed(earlier)
+    and tally.in_net - was.in_net == sent_to_net(events) - sent_to_net(earlier)
+}
+
+spec fn sent_to_bed(events: [Event]) -> Int {
+  events.count(event => event is :leaves(_, :in_bed, _))
+}
+
+spec fn sent_to_net(events: [Event]) -> Int {
+  events.count(event => event is :leaves(_, :fell | :woken | :out_at_dawn, _))
 }
 
 fn Tally.count(edit self, id: Size, fate: Fate, square: Square) -> Event {
