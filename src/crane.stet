@@ -51,9 +51,21 @@ pub fn Crane.work(edit self, edit site: Site) -> Report? {
     and site.girders.size == (old site).girders.size
   claim every i in 0..site.girders.size { i == @load or site.girders[i] == (old site).girders[i] }
 
-  // Everyone keeps their spot on their girder. At most, they turn with it.
+  // Everyone keeps their spot on their girder, and only this load's riders may be turned.
   claim every i, was in (old site).sleepers {
-    site.sleepers[i] == Sleeper { ..was, heading: site.sleepers[i].heading }
+    heading = if was.footing.girder == @load { site.sleepers[i].heading } else { was.heading }
+    site.sleepers[i] == Sleeper { ..was, heading }
+  }
+
+  // The hook goes one square at most, so it can't jump, and only to a square in its reach.
+  claim every i, was in (old site).girders {
+    hook = site.girders[i].middle
+    hook == was.middle or (was.middle.distance_to(hook) == 1 and 2 <= @mast.distance_to(hook) <= 5)
+  }
+
+  // Without orders, or when it's stopped, it moves nothing and has no orders left.
+  claim if old @orders.is_empty() or result is some(:stopped(_)) {
+    site == old site and @orders.is_empty()
   }
 
   // A load never comes down faster than a level at a time without a bang. That carries 2 squares

@@ -59,6 +59,8 @@ fn trolleyed(mast: Square, hook: Square, outward: Int) -> Square {
 // The next square on the way to `target`. It swings on the smaller of the two rings, and the
 // shorter way around. It doesn't steer around anything.
 pub fn toward(mast: Square, hook: Square, target: Square) -> Square {
+  claim hook.distance_to(result) == 1
+
   ring = mast.distance_to(hook)
   if mast.distance_to(target) < ring { return retracted(mast, hook) }
 
