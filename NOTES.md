@@ -19,7 +19,7 @@ SPEC.md is a brief, so these were decided here. The owner may want them otherwis
 
 ## Other rules that a player would notice
 - A hook reaches the squares that are 2 to 5 from its mast, counting a diagonal as one. Levels go from 1 to 7, and a load has to stay on the map.
-- A load keeps its compass direction as it swings. Only `turn` spins it, and that needs the 3 by 3 squares around the hook.
+- A load keeps its compass direction as it swings. Only `turn` spins it, and that needs the 3 by 3 squares around the hook. A diagonal move needs the squares on both sides of it too.
 - A sleeper fills the level above their girder. They duck past cables, and bump into each other.
 - A bed takes any number of sleepers, from any side, on its own level.
 - In each second the cranes move first, A to C, and then the sleepers, earliest first. So a girder that arrives with the footstep is in time.

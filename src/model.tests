@@ -5,23 +5,24 @@ import ./girder { Girder, Motion }
 import ./site { Fixture, Footing, Site, Sleeper }
 import ./space { Heading, Square }
 
-data Cube { x: Int, y: Int, z: Int }
+pub data Cube { x: Int, y: Int, z: Int }
 
-fn Cube.plus(self, x: Int, y: Int, z: Int) -> Cube { Cube { x: @x + x, y: @y + y, z: @z + z } }
+pub fn Cube.plus(self, x: Int, y: Int, z: Int) -> Cube { Cube { x: @x + x, y: @y + y, z: @z + z } }
 
-fn Cube.up_to_sky(self) -> List<Cube> { List.filled_by(8 - @z, i => @plus(0, 0, i + 1)) }
+pub fn Cube.up_to_sky(self) -> List<Cube> { List.filled_by(8 - @z, i => @plus(0, 0, i + 1)) }
 
 // `feet` is the cube of steel that they stand on.
-data Person { feet: Cube, dx: Int, dy: Int }
+pub data Person { id: Int, feet: Cube, dx: Int, dy: Int }
 
-data Model {
-  beams: List<List<Cube>> = [],  // Each has three cubes, in order, and hangs by the middle one.
+pub data Model {
+  beams: List<List<Cube>> = [],  // Each has its cubes in order.
+  loads: Int,  // The first this many beams have three cubes, and hang by the middle one.
   columns: List<Cube> = [],
   beds: List<Cube> = [],
   people: List<Person> = [],
 }
 
-fn Model.is_solid(self, cube: Cube) -> Bool {
+pub fn Model.is_solid(self, cube: Cube) -> Bool {
   @beams.any(beam => beam.has(cube))
     or @columns.has(cube)
     or @beds.has(cube)
@@ -29,22 +30,29 @@ fn Model.is_solid(self, cube: Cube) -> Bool {
 }
 
 fn Model.is_empty(self, cube: Cube) -> Bool {
-  not @is_solid(cube) and not @beams.any(beam => beam[1].up_to_sky().has(cube))
+  not @is_solid(cube) and not @beams[..@loads].any(beam => beam[1].up_to_sky().has(cube))
 }
 
-fn Model.walk(edit self, index: Int) -> Str {
-  Person { feet, dx, dy } = @people[index]
+fn is_end(beam: [Cube], cube: Cube) -> Bool { beam.first() == cube or beam.last() == cube }
+
+// Two cubes that touch are a way across if both are ends, and either beam points at the other.
+pub fn ends_meet(mine: [Cube], here: Cube, other: [Cube], there: Cube) -> Bool {
+  (dx, dy) = (there.x - here.x, there.y - here.y)
+  is_end(mine, here)
+    and is_end(other, there)
+    and (mine.has(here.plus(-dx, -dy, 0)) or other.has(there.plus(dx, dy, 0)))
+}
+
+pub fn Model.walk(edit self, index: Int) -> Text {
+  Person { id, feet, dx, dy } = @people[index]
   ahead = feet.plus(dx, dy, 0)
   mine = @beams.first_where(beam => beam.has(feet)) else panic("they stand on air")
   next = @beams.first_where(beam => beam.has(ahead))
-  is_blocked_by_steel = next is some(beam)
-    and beam != mine
-    and not (feet != mine[1]
-      and ahead != beam[1]
-      and (mine[1].plus(dx, dy, 0) == feet or ahead.plus(dx, dy, 0) == beam[1]))
+  is_blocked_by_steel =
+    next is some(beam) and beam != mine and not ends_meet(mine, feet, beam, ahead)
 
   if is_blocked_by_steel or @is_solid(ahead.plus(0, 0, 1)) {
-    @people[index] = Person { feet, dx: -dy, dy: dx }
+    @people[index] = Person { id, feet, dx: -dy, dy: dx }
     return "bumps"
   }
 
@@ -58,15 +66,20 @@ fn Model.walk(edit self, index: Int) -> Str {
 }
 
 // A shift, or else a quarter turn about the hook: 1 is to the right, and -1 to the left.
-data Nudge { x: Int = 0, y: Int = 0, z: Int = 0, turn: Int = 0 }
+pub data Nudge { x: Int = 0, y: Int = 0, z: Int = 0, turn: Int = 0 }
 
 fn Nudge.apply(self, cube: Cube, hook: Cube) -> Cube {
   if @turn == 0 { return cube.plus(@x, @y, @z) }
   Cube { x: hook.x - @turn * (cube.y - hook.y), y: hook.y + @turn * (cube.x - hook.x), z: cube.z }
 }
 
+// What a cube passes through as it's shifted. On a diagonal, that includes the cubes on each side.
+fn Nudge.path(self, cube: Cube) -> List<Cube> {
+  [cube.plus(@x, 0, 0), cube.plus(0, @y, 0), cube.plus(@x, @y, @z)]
+}
+
 // Returns whether it moved.
-fn Model.nudge(edit self, index: Int, nudge: Nudge) -> Bool {
+pub fn Model.nudge(edit self, index: Int, nudge: Nudge) -> Bool {
   beam = copy @beams[index]
   hook = beam[1]
   moved = beam.map(cube => nudge.apply(cube, hook))
@@ -74,21 +87,23 @@ fn Model.nudge(edit self, index: Int, nudge: Nudge) -> Bool {
     return false
   }
 
-  var needed = moved + moved[1].up_to_sky()
+  var needed = (beam + hook.up_to_sky()).flat_map(cube => nudge.path(cube))
   if nudge.turn != 0 {
     needed.extend(List.filled_by(9, i => hook.plus(i % 3 - 1, i / 3 - 1, 0)))
   }
 
   for rider in @people.filter(person => beam.has(person.feet)) {
-    after = nudge.apply(rider.feet, hook)
-    needed.push(after.plus(0, 0, 1))
+    needed.extend(nudge.path(rider.feet.plus(0, 0, 1)))
     if nudge.turn != 0 {
+      after = nudge.apply(rider.feet, hook)
+      needed.push(after.plus(0, 0, 1))
       needed.push(after.plus(rider.feet.x - hook.x, rider.feet.y - hook.y, 1))
     }
   }
 
   var others = copy self
   _ = others.beams.remove(index)
+  others.loads -= 1
   others.people.retain(person => not beam.has(person.feet))
   if not needed.all(cube => others.is_empty(cube)) { return false }
 
@@ -104,15 +119,16 @@ fn Model.nudge(edit self, index: Int, nudge: Nudge) -> Bool {
   true
 }
 
-// Five loads, a column and a bed, close together in a corner of the site.
+// Five loads, a long bolted girder, a column and a bed, close together in a corner of the site.
 fn crowded_site() -> (Site, Model) {
-  girders = List.filled_by(5, i => Girder {
+  var girders = List.filled_by(5, i => Girder {
     middle: Square { x: 1 + 3 * (i % 2), y: 1 + i / 2 },
     level: 2,
     facing: :east,
     is_load: true,
   })
 
+  girders.push(Girder { middle: Square { x: 3, y: 5 }, level: 2, facing: :east, arm: 2 })
   fixtures: List<Fixture> = [
     Fixture { kind: :column, square: Square { x: 6, y: 1 } },
     Fixture { kind: :bed(2), square: Square { x: 3, y: 3 } },
@@ -120,6 +136,7 @@ fn crowded_site() -> (Site, Model) {
 
   model = Model {
     beams: girders.map(girder => cubes_of(girder)),
+    loads: 5,
     columns: Cube { x: 6, y: 1, z: 0 }.up_to_sky(),
     beds: [Cube { x: 3, y: 3, z: 2 }],
   }
@@ -127,21 +144,21 @@ fn crowded_site() -> (Site, Model) {
   (Site(girders, fixtures), model)
 }
 
-fn cubes_of(girder: Girder) -> List<Cube> {
-  [-1, 0, 1].map(offset => {
-    square = girder.square(offset)
+pub fn cubes_of(girder: Girder) -> List<Cube> {
+  List.filled_by(2 * girder.arm + 1, i => {
+    square = girder.square(i - girder.arm)
     Cube { x: square.x, y: square.y, z: girder.level }
   })
 }
 
-fn person_of(real: Site, sleeper: Sleeper) -> Person {
+pub fn person_of(real: Site, sleeper: Sleeper) -> Person {
   square = real.square(sleeper.footing)
   feet = Cube { x: square.x, y: square.y, z: real.level(sleeper.footing) }
-  Person { feet, dx: sleeper.heading.dx, dy: sleeper.heading.dy }
+  Person { id: sleeper.id, feet, dx: sleeper.heading.dx, dy: sleeper.heading.dy }
 }
 
 fn admit_in_both(edit real: Site, edit model: Model, edit rng: random.Rng) {
-  footing = Footing { girder: rng.below(5), offset: rng.below(3) - 1 }
+  footing = Footing { girder: rng.below(6), offset: rng.below(3) - 1 }
   sleeper = Sleeper { id: 0, footing, heading: Heading.all[rng.below(4)] }
   person = person_of(real, sleeper)
   has_room = not model.is_solid(person.feet.plus(0, 0, 1))
@@ -162,7 +179,9 @@ fn move_in_both(edit real: Site, edit model: Model, edit rng: random.Rng) {
   index = rng.below(5)
   hook = real.girders[index].middle
   heading = Heading.all[rng.below(4)]
+  corner = hook.moved(heading).moved(heading.right())
   choices: List<(Motion, Nudge)> = [
+    (:slide_to(corner), Nudge { x: corner.x - hook.x, y: corner.y - hook.y }),
     (:slide_to(hook.moved(heading)), Nudge { x: heading.dx, y: heading.dy }),
     (:up, Nudge { z: 1 }),
     (:down, Nudge { z: -1 }),
