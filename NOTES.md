@@ -19,13 +19,14 @@ SPEC.md is a brief, so these were decided here. The owner may want them otherwis
 
 ## Other rules that a player would notice
 - A hook reaches the squares that are 2 to 5 from its mast, counting a diagonal as one. Levels go from 1 to 7, and a load has to stay on the map.
+- `to` retracts first, swings the shorter way around (to the right in a tie), and extends whenever swinging would bring the hook no nearer. A `to` or `level` that's already met takes no time.
 - A load keeps its compass direction as it swings. Only `turn` spins it, and that needs the 3 by 3 squares around the hook. A diagonal move needs the squares on both sides of it too.
 - A sleeper fills the level above their girder. They duck past cables, and bump into each other.
 - A bed takes any number of sleepers, from any side, on its own level.
 - In each second the cranes move first, A to C, and then the sleepers, earliest first. So a girder that arrives with the footstep is in time.
 - A crane that's stopped by something forgets its other orders. A line with a bad order in it is refused whole. A crane holds 32 orders, and a count is at most 99.
 - A drop ends where an end of the load meets a girder or a bed, or just above whatever is beneath, and the crane's other orders go on. It's heard 2 squares from the hook, and 2 more for each level fallen, at any height. A sleeper stays restless for 30 seconds.
-- A sleeper whose doorway is blocked waits indoors, along with those due after them.
+- A sleeper whose doorway is blocked waits indoors, along with those due after them. Everyone steps on the same beat, so their first step may come in under 3 seconds. Anyone still indoors at dawn isn't counted.
 - A night lasts 360 seconds, or until its last sleeper is counted. Anyone still out at dawn goes to the net. The cranes are then parked and lose their orders, but keep their operators.
 - Sleepers come every 48 seconds at first. That shrinks by 9, down to 12, after a night when more got to bed than to the net, and otherwise grows back by 9.
 - The night is kept, paused, when everyone has gone.

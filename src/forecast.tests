@@ -1,9 +1,7 @@
 import random
-import ./crane { Move, Order }
-import ./helpers { at, load_at }
+import ./helpers { at, load_at, random_orders }
 import ./map
 import ./night { Arrival, Event, Gap }
-import ./space { Level }
 import ./words
 
 // One sleeper has just come out of the north-west door, and two more are due.
@@ -40,22 +38,6 @@ test "a girder that comes on the tick of the footstep is in time, and one tick l
   (delay, fate) = each((6, Fate.in_bed), (7, Fate.fell))
   tonight.add_orders(:a, [:wait(delay), :hoist_to(3), :hook_to(at("g3"))])
   expect of(tonight).walks[0].fate == fate
-}
-
-// A docking or a nudge, so that sleepers often get aboard and then have something happen to them.
-fn random_orders(cab: Cab, edit rng: random.Rng) -> List<Order> {
-  docks: List<(Str, Level)> = match cab {
-    :a => [("g3", 3), ("d7", 4)]
-    :b => [("g3", 3), ("q3", 5), ("n11", 2)]
-    :c => [("q3", 5), ("q11", 2)]
-  }
-
-  (square, level) = docks[rng.below(docks.size)]
-  match rng.below(4) {
-    0 => [:repeat(Move.all[rng.below(Move.all.size)], 1 + rng.below(3))]
-    1 => [:wait(1 + rng.below(9)), :drop]
-    else => [:hoist_to(7), :hook_to(at(square)), :hoist_to(level)]
-  }
 }
 
 test "the forecast comes true, and everyone who came is counted once" (seed: Int, gap: Gap) {

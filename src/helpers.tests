@@ -1,4 +1,7 @@
+import random
+import ./crane { Move, Order }
 import ./girder { Girder }
+import ./layout { Cab }
 import ./space { Heading, Level, Square }
 
 pub fn at(name: Str) -> Square { Square.from_name(name) else panic("not a square") }
@@ -9,4 +12,27 @@ pub fn girder_at(middle: Str, level: Level, facing: Heading) -> Girder {
 
 pub fn load_at(middle: Str, level: Level, facing: Heading) -> Girder {
   Girder { middle: at(middle), level, facing, is_load: true }
+}
+
+// A docking or a nudge, so that sleepers often get aboard and then have something happen to them.
+pub fn random_orders(cab: Cab, edit rng: random.Rng) -> List<Order> {
+  docks: List<(Str, Level)> = match cab {
+    :a => [("g3", 3), ("d7", 4)]
+    :b => [("g3", 3), ("q3", 5), ("n11", 2)]
+    :c => [("q3", 5), ("q11", 2)]
+  }
+
+  (square, level) = docks[rng.below(docks.size)]
+  match rng.below(10) {
+    0 | 1 => [:repeat(Move.all[rng.below(Move.all.size)], 1 + rng.below(3))]
+    2 => [:wait(1 + rng.below(9)), :drop]
+    3 => [:hook_to(random_square(cab, edit rng))]
+    4 => [:hoist_to(7), :hook_to(random_square(cab, edit rng)), :drop, :hoist_to(1 + rng.below(7))]
+    else => [:hoist_to(7), :hook_to(at(square)), :hoist_to(level)]
+  }
+}
+
+fn random_square(cab: Cab, edit rng: random.Rng) -> Square {
+  (heading, reach) = (Heading.all[rng.below(4)], 2 + rng.below(4))
+  at(cab.mast).moved(heading, reach).moved(heading.right(), rng.below(2 * reach) - reach)
 }
