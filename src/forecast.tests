@@ -1,7 +1,9 @@
 import random
 import ./helpers { at, load_at, random_orders }
 import ./map
+import ./model { Cube, Person }
 import ./night { Arrival, Event, Gap }
+import ./night_model { ModelNight, Pair, square_of, without_cause }
 import ./words
 
 // One sleeper has just come out of the north-west door, and two more are due.
@@ -90,4 +92,76 @@ test "the forecast comes true, and everyone who came is counted once" (seed: Int
   // Whatever happened, it can be put into words and drawn.
   for event in events { expect not words.event(tonight, event).is_empty() }
   expect map.draw(tonight, forecast, none).lines().size == 14
+}
+
+// What the model has at the end of one second.
+data Second {
+  now: Int,
+  events: List<Event>,
+  people: List<Person>,
+  loads: List<List<Cube>>,
+  idle: List<Cab>,
+}
+
+fn play_out(take future: ModelNight) -> List<Second> {
+  var seconds = List<Second>()
+  while not future.is_over() {
+    events = future.tick()
+    seconds.push(Second {
+      now: future.now,
+      events,
+      people: future.cubes.people,
+      loads: future.cubes.beams[..3],
+      idle: Cab.all.filter(cab => not future.is_busy(cab)),
+    })
+  }
+
+  seconds
+}
+
+// Returns none for a sleeper who isn't out during these seconds.
+fn walk_in(seconds: [Second], id: Size) -> Walk? {
+  var footsteps = List<Footstep>(), boardings = List<Boarding>()
+  for i, second in seconds {
+    for event in second.events {
+      if event is :boards(who, cab) and who == id { boardings.push(Boarding { cab, ticks: i + 1 }) }
+      if event is :leaves(who, fate, square) and who == id {
+        return Walk { id, footsteps, boarding: boardings.first(), ticks: i + 1, fate, square }
+      }
+    }
+
+    if second.now % 3 == 0 and second.people.first_where(one => one.id == id) is some(person) {
+      heading = Heading.all.first_where(way => (way.dx, way.dy) == (person.dx, person.dy))
+        else panic("they face nowhere")
+      footsteps.push(Footstep { square: square_of(person.feet), heading })
+    }
+  }
+
+  none
+}
+
+fn check_forecast(pair: Pair) {
+  forecast = of(pair.real)
+  seconds = play_out(pair.expected)
+  ids = List.filled_by(pair.real.arrived + 1, id => id)
+  expect forecast.walks.sorted_by(walk => walk.id) == ids.filter_map(id => walk_in(seconds, id))
+  expect forecast.walks.map(walk => walk.ticks).is_sorted()
+
+  for cab in Cab.all {
+    if pair.expected.is_busy(cab) and seconds.find_where(one => one.idle.has(cab)) is some(i) {
+      lift = forecast.lifts.get(cab) else panic("a crane's last order isn't in the forecast")
+      expect (lift.ticks, model.cubes_of(lift.load)) == (i + 1, seconds[i].loads[Int(cab)])
+      expect seconds[i].events.has(:reports(cab, without_cause(lift.report)))
+    } else {
+      expect not forecast.lifts.has(cab)
+    }
+  }
+}
+
+test "at any time of night, the forecast is what the model goes on to do" (seed: Int) {
+  var pair = Pair(seed)
+  while not pair.real.is_over() {
+    if pair.real.now % 61 == seed.floor_mod(61) { check_forecast(pair) }
+    _ = pair.tick()
+  }
 }
