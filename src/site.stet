@@ -70,6 +70,46 @@ fn is_clear_of(girder: Girder, zone: Zone) -> Bool {
   not girder.zone().touches(zone) and not girder.has_cable_in(zone)
 }
 
+// What the site's claims come to, square by square. This uses none of the zones or the tests above,
+// so a slip in one of those can't loosen the claims unnoticed.
+pub proof fn nothing_overlaps(site: Site, square: Square, level: Int) {
+  spec girders = site.girders
+  spec sleepers = site.sleepers
+  spec has_fixture = any fixture in site.fixtures {
+    fixture.square == square
+      and (fixture.kind is not :bed(_) or fixture.kind is :bed(z) and z == level)
+  }
+
+  // Where there's a girder or a cable, there's no other girder and no fixture.
+  claim every i, one in girders {
+    if has_steel(one, square, level)
+        or (one.is_load and one.middle == square and one.level < level <= 8) {
+      not has_fixture
+        and every j, other in girders { i == j or not has_steel(other, square, level) }
+    }
+  }
+
+  // A sleeper has their girder beneath them, and the space above it to themselves.
+  claim every i, sleeper in sleepers {
+    if site.is_in(sleeper, square, level) {
+      has_steel(girders[sleeper.footing.girder], square, level - 1)
+        and not has_fixture
+        and every girder in girders { not has_steel(girder, square, level) }
+        and every j, other in sleepers { i == j or not site.is_in(other, square, level) }
+    }
+  }
+}
+
+spec fn has_steel(girder: Girder, square: Square, level: Int) -> Bool {
+  (east, south) = (square.x - girder.middle.x, square.y - girder.middle.y)
+  (along, across) = if girder.facing is :east | :west { (east, south) } else { (south, east) }
+  level == girder.level and across == 0 and -girder.arm <= along <= girder.arm
+}
+
+spec fn Site.is_in(self, sleeper: Sleeper, square: Square, level: Int) -> Bool {
+  @square(sleeper.footing) == square and @level(sleeper.footing) + 1 == level
+}
+
 pub fn Site.new(take girders: List<Girder>, take fixtures: List<Fixture>) -> Site {
   require is_sound(girders, fixtures)
 

@@ -130,3 +130,13 @@ test "a second noise wakes a sleeper, unless they've had time to settle" {
   expect site.disturb(0, near, 59) == :wakes
   expect site.sleepers.is_empty()
 }
+
+test "a plan is refused if steel or a cable is inside something" {
+  column = Fixture { kind: :column, square: at("f5") }
+  bed = Fixture { kind: :bed(6), square: at("e5") }
+  expect not is_sound([girder_at("e5", 3, :east), girder_at("f6", 3, :north)], [])
+  expect not is_sound([load_at("e5", 3, :east), girder_at("e6", 7, :north)], [])
+  expect not is_sound([girder_at("e6", 7, :north), load_at("e5", 3, :east)], [])
+  expect not is_sound([girder_at("e5", 3, :east)], [column])
+  expect not is_sound([load_at("e5", 3, :east)], [bed])
+}
