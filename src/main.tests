@@ -47,6 +47,20 @@ test "a bad name is asked for again, and a name is free once its player has gone
   })
 }
 
+test "a name has to come within a minute, whatever is sent meanwhile" with scenarios {
+  (delay, is_in_time) = each((29s, true), (31s, false))
+  meanwhile = each("", "a b\n", "a")
+  with_server(() => {
+    expect receive("slow") == "DON'T WAKE THE SLEEPWALKER\nWhat's your name?\n"
+    wait(30s)
+    _ = send("slow", meanwhile)
+    wait(delay)
+    reply = write_bytes("slow", "nn\n", 200ms)
+    expect reply.bytes().contains("nn clocks in.") == is_in_time
+    expect reply.is_closed() != is_in_time
+  })
+}
+
 test "of the clients that ask for one name at once, one gets it" with scenarios {
   with_server(() => {
     replies = simulate(only: [], () => tasks.map_index(3, i => send("client-{i}", "ann\n")))

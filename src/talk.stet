@@ -8,6 +8,7 @@ import ./crew
 import ./game { Shared }
 
 const max_line_size = 400
+const time_to_give_name = 1m  // in all, since the listener's own timeout starts again at each byte
 
 // Far faster than anyone types, but it keeps one client from flooding the others' outboxes.
 fn pause_after(line: [u8]) -> Duration { 20ms + 1ms * line.size }
@@ -29,7 +30,7 @@ fn leave(name: Str) {
 
 pub fn handle_connection(edit connection: listener.Connection) {
   connection.send("DON'T WAKE THE SLEEPWALKER\n")
-  player = clock_in(edit connection)
+  player = tasks.limit_waits(time_to_give_name, () => clock_in(edit connection))
   connection.idle_timeout = forever  // A player may only watch. TCP keepalive drops a dead one.
   while deliver(edit connection, player.name) {
     connection.mark_idle()
