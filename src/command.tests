@@ -40,3 +40,8 @@ test "no line makes the parser panic" (line: List<u8>) {
   _ = parse(line) catch _ { :look }
   _ = parse_name(line) catch _ { "" }
 }
+
+test "a name is 1 to 16 letters or digits, in lower case" {
+  expect parse_name(" Abcdefghij123456 ") == "abcdefghij123456"
+  expect parse_name(each("", "abcdefghij1234567", "a b", "<a>", "é")) fails Refusal { .. }
+}

@@ -45,7 +45,8 @@ test "a bad order is refused along with the ones beside it" {
   var crane = Crane(at("f7"), 0)
   expect crane.add_orders([:wait(1), :hook_to(at("l7"))]) fails :out_of_reach(_)
   expect crane.add_orders([:hook_to(at("f7"))]) fails :out_of_reach(_)
-  crane.add_orders(List.filled(max_orders, Order.wait(1)))
+  expect crane.orders.is_empty()
+  crane.add_orders(List.filled(32, Order.wait(1)))
   expect crane.add_orders([:wait(1)]) fails :too_many
 }
 

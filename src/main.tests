@@ -78,6 +78,26 @@ test "a control character reaches nobody, and an overlong line ends its connecti
   })
 }
 
+test "the longest line is 400 bytes" with scenarios {
+  with_server(() => {
+    clock_in(["ann"])
+    expect send("ann", "say {"z".repeat(396)}\n").starts_with("<ann> zzz")
+    wait(1s)
+    expect send("ann", "say {"z".repeat(397)}\n") == "That line is too long. Goodbye.\n"
+  })
+}
+
+test "a flood of lines is passed on at about 1 KB a second, and none is lost" with scenarios {
+  with_server(() => {
+    clock_in(["ann", "bob"])
+    _ = send("ann", "say {"z".repeat(376)}\n".repeat(20))
+    wait(2s)
+    expect receive("bob").count("<ann>") == 6
+    wait(6s)
+    expect receive("bob").count("<ann>") == 14
+  })
+}
+
 test "a shutdown doesn't wait for an idle player" with scenarios {
   with_server(() => {
     clock_in(["ann"])
