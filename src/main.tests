@@ -131,6 +131,15 @@ test "time passes only while someone is in a cab" with scenarios {
   })
 }
 
+test "--tick sets how long a game second lasts, and no seed is needed" with scenarios {
+  scenarios.run(main, settings: ["--listen", "127.0.0.1:8090", "--tick", "2s"], () => {
+    clock_in(["ann"])
+    _ = send("ann", "crane a\n")
+    wait(20s)
+    expect seconds_to_dawn("ann") == 350
+  })
+}
+
 test "of the players who climb one crane at once, one gets it, until they go" with scenarios {
   with_server(() => {
     names: List<Text> = ["ann", "bob", "cat"]
@@ -195,6 +204,23 @@ test "a player bridges the first gap, and the sleeper gets to bed" with scenario
       * Mo curls up in the bed at l3. Zzz.
 
       """
+  })
+}
+
+test "a newcomer's board shows where the orders given so far will lead" with scenarios {
+  with_server(() => {
+    clock_in(["ann"])
+    _ = send("ann", "crane a\nto g3, drop\nleave\n")
+    expect send("bob", "bob\n").ends_with("""
+      Crane A (free): f5 level 5 east-west
+        will land hard at g3 level 3 east-west in 4s
+      Crane B (free): l5 level 5 east-west
+      Crane C (free): r9 level 5 east-west
+      Mo, due at a3 level 3 in 15s: boards A in 30s, reaches the bed at l3 in 48s
+      Type help for the rules, or begin with: crane a
+      * bob clocks in.
+
+      """)
   })
 }
 

@@ -1,0 +1,55 @@
+import random
+import ./helpers { random_orders }
+import ./night { Arrival }
+
+// Returns what ann is told in the night's last second.
+fn Game.finish_night(edit self, edit tx: Tx) -> Text {
+  number = @night_number
+  loop {
+    @tick(edit tx)
+    heard = @crew.take_outbox("ann").text
+    if @night_number != number { return heard }
+  }
+}
+
+test "a good night quickens the next, a bad one slows it, and each has its own doors" {
+  var game = Game { night: Night([Arrival { due: 15, door: :north_west }]), gap: 30, seed: 7 }
+  var tx = Tx.for_test()
+  game.join(edit tx, "ann")
+  for line in ["crane a", "to g3, level 3"] { game.run(edit tx, "ann", command.parse(line)) }
+
+  expect game.finish_night(edit tx).contains("Night 2 brings a sleeper every 21s.")
+  expect game.night == Night(night.schedule(8, 21))
+  expect game.finish_night(edit tx).contains("Night 3 brings a sleeper every 30s.")
+  expect game.night == Night(night.schedule(9, 30))
+}
+
+// A panic in a tick would end the server, so this also has every board drawn for a watcher.
+test "with three players at work, everyone hears each fate once" (seed: u32, gap: Gap) {
+  var game = Game { night: Night(night.schedule(seed, gap)), gap, seed }
+  var tx = Tx.for_test(), rng = random.new(seed), heard = List.filled(3, Text(""))
+  for cab in Cab.all {
+    game.join(edit tx, cab.name)
+    game.run(edit tx, cab.name, :enter(cab))
+  }
+
+  game.run(edit tx, "a", :watch)
+  while game.night_number == 1 {
+    cab = Cab.all[rng.below(3)]
+    if rng.below(8) == 0 {
+      plan = Plan { stops_first: true, orders: random_orders(cab, edit rng) }
+      game.run(edit tx, cab.name, :drive(plan))
+    }
+
+    game.tick(edit tx)
+    for player in Cab.all {
+      heard[Int(player)].add(game.crew.take_outbox(player.name).text)
+    }
+  }
+
+  for text in heard {
+    in_bed = text.count("curls up in the bed")
+    in_net = text.count("bounces in the net") + text.count("into the net")
+    expect text.contains("* Night 1 is over: {in_bed} in bed, {in_net} in the net.")
+  }
+}
