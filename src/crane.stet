@@ -27,6 +27,9 @@ pub type BadOrder = too_many | out_of_reach(Square)
 
 // Adds to the orders that the crane already has.
 pub fn Crane.add_orders(edit self, orders: [Order]) fails BadOrder {
+  claim succeeds == ((old @orders).size + orders.size <= 32 and (old self).reaches(orders))
+  claim @orders == if succeeds { old @orders + orders } else { old @orders }
+
   if @orders.size + orders.size > max_orders { fail BadOrder.too_many }
   for order in orders {
     if order is :hook_to(square) and not jib.can_reach(@mast, square) {
@@ -35,6 +38,12 @@ pub fn Crane.add_orders(edit self, orders: [Order]) fails BadOrder {
   }
 
   @orders.extend(orders)
+}
+
+pub spec fn Crane.reaches(self, orders: [Order]) -> Bool {
+  every order in orders {
+    if order is :hook_to(square) { 2 <= @mast.distance_to(square) <= 5 }
+  }
 }
 
 pub fn Crane.stop(edit self) {

@@ -90,11 +90,16 @@ pub fn Game.run(edit self, edit tx: Tx, name: Str, request: Command) fails Refus
   // A command changes nothing in the night but the cranes' orders.
   claim @night.is_same_but_for_cranes(old @night)
 
-  // A player's orders go to the crane that they sit in. No command touches any other.
+  // A player's valid orders go to the crane that they sit in. No command touches any other.
   claim every cab: Cab {
     (was, crane) = ((old @night).cranes[Int(cab)], @night.cranes[Int(cab)])
     if request is :drive(plan) and seated.get(cab)?.name == name {
-      fails or crane.orders == if plan.stops_first { plan.orders } else { was.orders + plan.orders }
+      wanted = if plan.stops_first { plan.orders } else { was.orders + plan.orders }
+      if succeeds {
+        crane.orders == wanted
+      } else {
+        wanted.size > 32 or not was.reaches(plan.orders)
+      }
     } else {
       crane == was
     }

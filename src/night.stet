@@ -97,9 +97,12 @@ pub fn Night.tick(edit self) -> List<Event> {
   claim Night.walk_everyone.calls.size == if @now % 3 == 0 { 1 } else { 0 }
   claim before Night.walk_everyone { Night.work.calls.size == Cab.all.size }
 
-  // The score goes up by just the fates that are announced, and nobody is left out at dawn.
+  // The score goes up by just the fates that are announced.
   claim is_scored(old @tally, [], @tally, result)
-  claim if @now == dawn { @site.sleepers.is_empty() }
+
+  // The site is cleared at dawn, and at no other time.
+  claim if @now == 360 { @site.sleepers.is_empty() }
+  claim before Site.remove_sleepers { old @now + 1 == 360 }
 
   // There's no other way for a load to move, or for a sleeper to step or hear.
   claim never uses Site.move_load except [Night.work]
@@ -117,6 +120,7 @@ pub fn Night.tick(edit self) -> List<Event> {
 
 fn Night.work(edit self, cab: Cab, edit events: List<Event>) {
   claim Crane.work.calls.size == 1
+  claim before Crane.work(worker, _) { worker.load == Int(cab) }
   claim is_scored(old @tally, old events, @tally, events)
 
   // Each hard landing is heard, once, and nothing else is.
