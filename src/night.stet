@@ -149,7 +149,6 @@ fn Night.disturb_everyone(edit self, noise: Noise, edit events: List<Event>) {
 
   for index in reverse 0..@site.sleepers.size {
     invariant is_scored(old @tally, old events, @tally, events)
-    invariant @site.girders == before.girders and @now == old @now
     invariant @site.sleepers
       == before.sleepers[..index]
         + before.sleepers[index..].flat_map(sleeper => after_noise(before, sleeper, noise, @now))
