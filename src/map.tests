@@ -26,3 +26,12 @@ test "the map shows the building, the loads, the sleepers and their footsteps" {
     13          |4|
     """
 }
+
+test "the highest girder on a square is the one that shows, down to level 1" {
+  var tonight = Night([])
+  tonight.add_orders(:a, [:hook_to(at("f3"))])
+  tonight.add_orders(:b, [:hook_to(at("q3")), :hoist_to(1), :hook_to(at("p3"))])
+  for _ in 0..30 { _ = tonight.tick() }
+  expect draw(tonight, forecast.of(tonight), none).lines()[3]
+    == " 3 =3==3==3==3=-5-(A)-5- . =3==3==3=z3z=3==3==3=(B)-1- . =5==5==5==5==5="
+}

@@ -92,6 +92,14 @@ test "a load stops short of steel, and of the site's limits" {
   expect site == before
 }
 
+test "no end of a load goes over any edge of the map" {
+  (hook, facing) =
+    each(("e1", Heading.east), ("e13", Heading.east), ("a5", Heading.north), ("w5", Heading.north))
+  var site = Site([load_at(hook, 3, facing)], [])
+  expect site.move_load(0, :up) is none
+  expect site.move_load(0, :turn_left) == :limit
+}
+
 test "a turn needs room for its corners" {
   column = Fixture { kind: :column, square: at("f6") }
   var site = Site([load_at("e5", 3, :east)], [column])
