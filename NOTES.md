@@ -16,6 +16,8 @@ SPEC.md is a brief, so these were decided here. The owner may want them otherwis
 5. Every sleeper is counted once: still walking, in bed, or in the net.
 6. The projected footsteps are what will happen, unless somebody gives a new order.
 7. Nobody else can drive my crane while I'm at work in its cab. I can be relieved only after 120 game seconds without an order.
+8. Every sleeper who's out takes exactly one step every 3 seconds.
+9. A bang reaches every sleeper in its range, and no others.
 
 ## Other rules that a player would notice
 - A hook reaches the squares that are 2 to 5 from its mast, counting a diagonal as one. Levels go from 1 to 7, and a load has to stay on the map.
@@ -29,6 +31,7 @@ SPEC.md is a brief, so these were decided here. The owner may want them otherwis
 - A sleeper whose doorway is blocked waits indoors, along with those due after them. Everyone steps on the same beat, so their first step may come in under 3 seconds. Anyone still indoors at dawn isn't counted.
 - A night lasts 360 seconds, or until its last sleeper is counted. Anyone still out at dawn goes to the net. The cranes are then parked and lose their orders, but keep their operators.
 - Sleepers come every 48 seconds at first. That shrinks by 9, down to 12, after a night when more got to bed than to the net, and otherwise grows back by 9.
+- Climbing into a cab, even one's own, starts its 120 seconds again. Looking, talking or a refused line doesn't.
 - The night is kept, paused, when everyone has gone.
-- A name is 1 to 16 letters or digits, shown in lower case, and has to be given within a minute.
+- A name is 1 to 16 letters or digits, shown in lower case, and has to be given within a minute of connecting, however many tries that takes.
 - The site holds 256 connections. A line over 400 bytes ends its connection, and so does not reading for a minute or falling 256 KB behind. Each client's lines are paced to about 1 KB a second.

@@ -36,20 +36,34 @@ The other three doors need more than a bridge. Try a lift, two cranes' girders e
 NOTES.md has the finer rules.
 
 ## What's proved, and what's only tested
-Proved:
-- No girder or cable is ever inside another girder, a column, a mast or a bed. Every sleeper stands on a girder, and is never inside any of those four or on the same spot as another sleeper. The building's starting plan is checked as each night begins.
+Proved, of the site:
+- No girder or cable is ever inside another girder, a column, a mast or a bed. Every sleeper stands on a girder, and is never inside any of those four or on the same spot as another sleeper.
 - A load moves only if the space that it, its cable and its riders sweep is free. Otherwise nothing moves.
-- A sleeper's step goes one square straight ahead on the same level, or turns them right because something is there, or takes them off the site. They change girders only from an end to an end.
+- A sleeper's step goes one square straight ahead on the same level, or turns them right because something is there, or takes them off the site. They change girders only from an end to an end, and fall only if no girder or bed is ahead.
 - When a load moves, its riders keep their spots on it and turn with it. No other girder or sleeper moves.
-- Noise never moves or turns a sleeper who sleeps on, and wakes only one who's already restless.
-- Those walking, in bed and in the net add up to those who came.
-- Nobody sits in two cabs, or takes a cab from someone who was at work there in the last 120 seconds.
+
+Proved, of each second of a night:
+- Each crane works once, from A to C. Its hook goes one square at most, and only to a square in its reach. A crane that's stopped or has no orders moves nothing.
+- Then, in every third second and in no other, each sleeper who's out takes exactly one step.
+- A load that comes down more than a level makes a bang. Everyone in its range hears that once, and nobody else does. It wakes those who are restless, and makes the others restless for 30 seconds without moving or turning them.
+- Those walking, in bed and in the net add up to those who came, and nobody is out twice. A sleeper who steps off the site is in bed if a bed was ahead, and in the net if not. The score goes up by just the fates that the night reports, and dawn leaves nobody out.
+
+Proved, of the players:
+- Nobody sits in two cabs. Whatever others type, and whoever comes or goes, you keep yours for 120 game seconds after you climbed in or last gave an order. After that, anyone may have it.
+- Your valid orders are queued on the crane that you sit in. No command touches any other crane, or anything else in the night.
+- A tick moves the cabs' clock and the night on by one second, or by none if every cab is empty. Nothing else moves them.
+
+Checked as it runs: that the building's plan has nothing inside anything else, as each night begins.
 
 Only tested:
-- The shapes of cables, sleepers and sweeps, and exactly which ends meet. These are compared with a separate model made of cubes.
-- That the projected footsteps come true, and that each sleeper is counted under the right fate.
-- The cranes' timing, routes and drops, and that a player's orders go to their own crane.
-- The map, the commands and the connections, including races between players and a full site of 256.
+- That nothing panics or loops forever. The proofs cover the calls that return.
+- The shapes of sweeps, how distances and turns are measured, exactly which ends meet, and what a sleeper bumps into. These are compared with a separate model made of cubes.
+- The cranes' timing and routes, where a drop ends, when sleepers come out, and who steps first. Whole nights, with crowds out and all three cranes at work, are compared with a separate model at every second.
+- That the projected footsteps come true. They're compared with the real night and with that model.
+- That a line is read as the right command and run under its sender's name, that a refused one changes nothing, and that ticks come as often as `--tick` says.
+- The pace of later nights, the map, the messages and the connections, including their limits, races between players and a full site of 256.
 
 ## The code
 The rules use no ports. They build up from `space`, `girder` and `site` through `jib`, `crane` and `layout` to `night` and `forecast`. `map`, `words` and `board` show them, `command` reads what players type, and `game` joins those to `cabs` and `crew`. `talk` handles one connection.
+
+The two models are in `model.tests` and `night_model.tests`. They repeat the building's plan and the rules' numbers on purpose, as some claims do, so a change to a rule has to be made there too.
