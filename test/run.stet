@@ -1,6 +1,7 @@
 // Runs the built server over real sockets. Tests of behavior and races are in src/main.tests.
 //
 // This starts in an empty folder, with the program's path in PROGRAM and a free port in PORT.
+import error
 import exec
 import net
 import settings
@@ -8,6 +9,11 @@ import settings
 const max_players = 256
 
 fn main() {
+  with_server(play_on_a_full_site)
+  with_server(play_through_hang_ups)
+}
+
+fn with_server(play: fn(net.Port) fails error.Error) {
   program = Env.get("PROGRAM") else panic("PROGRAM isn't set")
   port = settings.port("PORT") else panic("PORT isn't set")
   command = exec.any_program(program, ["--listen", "127.0.0.1:{port}", "--tick", "100ms"])
@@ -15,6 +21,11 @@ fn main() {
     else panic("the server didn't start")
   if Exec.stream(server, :output)?.next() is none { panic("the server didn't start") }
 
+  play(port)
+  if exec.stop(server, :term, 10s) is not :exited(0) { panic("the server didn't stop cleanly") }
+}
+
+fn play_on_a_full_site(port: net.Port) {
   // The site fills up, and everyone but ann watches.
   player = clock_in(port, "ann")
   watchers = List.filled_by(max_players - 1, i => clock_in(port, "watcher{i}"))
@@ -28,8 +39,24 @@ fn main() {
   player.add("crane a\nto g3, level 3\n".bytes)
   read_until(player, "Mo curls up in the bed at l3.")
   for watcher in watchers { read_until(watcher, "Mo curls up in the bed at l3.") }
+}
 
-  if exec.stop(server, :term, 10s) is not :exited(0) { panic("the server didn't stop cleanly") }
+// While ann's longest line is being paced, a stranger shouts and resets the connection, over and
+// over. A scene can't reset one.
+fn play_through_hang_ups(port: net.Port) {
+  player = clock_in(port, "ann")
+  player.add("crane a\nto g3, level 3\nsay {"a".repeat(396)}\n".bytes)
+  read_until(player, "<ann>")
+
+  for i in 0..1000 {
+    stranger = net.connect("127.0.0.1", port)
+    if stranger.next() is some(greeting) and not greeting.contains("The site is full.") {
+      _ = Net.reset_on_close(stranger)
+      stranger.add("x{i}\nsay {"z".repeat(396)}\n".bytes)
+    }
+  }
+
+  read_until(player, "Mo curls up in the bed at l3.")
 }
 
 fn clock_in(port: net.Port, name: Str) -> net.Conn {
