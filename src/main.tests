@@ -98,6 +98,15 @@ test "a flood of lines is passed on at about 1 KB a second, and none is lost" wi
   })
 }
 
+test "news doesn't let a player's lines through any faster" with scenarios {
+  with_server(() => {
+    clock_in(["ann", "bob"])
+    _ = write_bytes("ann", "say {"z".repeat(376)}\n".repeat(20), 0s)
+    heard = write_bytes("bob", "say news\n".repeat(50), 2s).bytes().utf8_lossy()
+    expect (heard.count("<bob>"), heard.count("<ann>")) == (50, 4)  // in about 1.5s
+  })
+}
+
 test "a shutdown doesn't wait for an idle player" with scenarios {
   with_server(() => {
     clock_in(["ann"])
@@ -317,5 +326,18 @@ test "a player who stops reading is dropped, and holds nobody up" with scenarios
     wait(10m)
     heard = receive("ann")
     expect heard.contains("* bob clocks out.\n") and heard.contains("* Night 2 is over")
+  })
+}
+
+type LineSize = Int where 0 <= it <= 400
+
+// News that waited for a player who is reading would count toward their being too far behind.
+test "whatever a player last typed, news reaches them at once" (size: LineSize) with scenarios {
+  start = each("say hi", "look", "wait", "nonsense")
+  with_server(() => {
+    clock_in(["ann", "bob"])
+    _ = send("ann", "crane a\n{start.pad_end(size)}\n")
+    _ = send("bob", "say news\n")
+    expect write_bytes("ann", "", 0s).bytes() == "<bob> news\n"
   })
 }

@@ -30,15 +30,15 @@ fn play_on_a_full_site(port: net.Port) {
   player = clock_in(port, "ann")
   watchers = List.filled_by(max_players - 1, i => clock_in(port, "watcher{i}"))
   for watcher in watchers { watcher.add("watch\n".bytes) }
-  read_until(net.connect("127.0.0.1", port), "The site is full.")
+  _ = read_until(net.connect("127.0.0.1", port), "The site is full.")
 
   // Everyone sends the longest line that's allowed, at once, and nobody is dropped for it.
   for watcher in watchers { watcher.add("say {"z".repeat(396)}\n".bytes) }
 
   // She plays the README's example.
   player.add("crane a\nto g3, level 3\n".bytes)
-  read_until(player, "Mo curls up in the bed at l3.")
-  for watcher in watchers { read_until(watcher, "Mo curls up in the bed at l3.") }
+  _ = read_until(player, "Mo curls up in the bed at l3.")
+  for watcher in watchers { _ = read_until(watcher, "Mo curls up in the bed at l3.") }
 }
 
 // While ann's longest line is being paced, a stranger shouts and resets the connection, over and
@@ -46,8 +46,9 @@ fn play_on_a_full_site(port: net.Port) {
 fn play_through_hang_ups(port: net.Port) {
   player = clock_in(port, "ann")
   player.add("crane a\nto g3, level 3\nsay {"a".repeat(396)}\n".bytes)
-  read_until(player, "<ann>")
+  _ = read_until(player, "<ann>")
 
+  began = Clock.monotonic()
   for i in 0..1000 {
     stranger = net.connect("127.0.0.1", port)
     if stranger.next() is some(greeting) and not greeting.contains("The site is full.") {
@@ -56,19 +57,24 @@ fn play_through_hang_ups(port: net.Port) {
     }
   }
 
-  read_until(player, "Mo curls up in the bed at l3.")
+  // Hanging up is no way around the pace, so each place on the site shouts once in 400 ms at most.
+  max_shouts = max_players * ((Clock.monotonic() - began).ms() / 400 + 1)
+  heard = read_until(player, "Mo curls up in the bed at l3.")
+  if not 1 <= heard.count("<x") <= max_shouts { panic("the shouts weren't paced") }
 }
 
 fn clock_in(port: net.Port, name: Str) -> net.Conn {
   client = net.connect("127.0.0.1", port)
   client.add("{name}\n".bytes)
-  read_until(client, "* {name} clocks in.")
+  _ = read_until(client, "* {name} clocks in.")
   client
 }
 
-fn read_until(client: net.Conn, wanted: Str) {
+fn read_until(client: net.Conn, wanted: Str) -> Text {
   var heard = List<u8>()
   while not heard.contains(wanted) {
     heard.extend(client.next() else panic("the server hung up before it said {wanted}"))
   }
+
+  heard.utf8_lossy()
 }
