@@ -37,14 +37,37 @@ pub fn handle_connection(edit connection: listener.Connection) {
     line = connection.read_line_or(
       max_line_size,
       crew.output_for(player.name),
-      () => shared_state.read(Shared, state => state.crew.has_output(player.name)),
+      () => has_output(player.name),
     ) else continue
 
     run_line(player.name, line)
-    if not deliver(edit connection, player.name) { return }
-    connection.flush()
-    _ = tasks.sleep(pause_after(line))
+    resume_at = Clock.monotonic() + pause_after(line)
+    is_open = deliver_until(edit connection, player.name, resume_at) catch reason {
+      // If hanging up cut the pause short, a client could get around it by connecting again.
+      _ = tasks.sleep(resume_at - Clock.monotonic())
+      fail reason
+    }
+
+    if not is_open { return }
   }
+}
+
+// Reads nothing for a while, but goes on sending, or a player who reads everything could still be
+// dropped for falling behind. Returns whether the connection should stay open.
+fn deliver_until(edit connection: listener.Connection, name: Str, end: MonotonicTime) -> Bool {
+  while deliver(edit connection, name) {
+    connection.flush()
+    time_left = end - Clock.monotonic()
+    if time_left <= 0s or not crew.output_for(name).wait_until(time_left, () => has_output(name)) {
+      return true
+    }
+  }
+
+  false
+}
+
+fn has_output(name: Str) -> Bool {
+  shared_state.read(Shared, state => state.crew.has_output(name))
 }
 
 // Sends what's in the player's outbox, and returns whether the connection should stay open.
