@@ -53,3 +53,15 @@ test "with three players at work, everyone hears each fate once" (seed: u32, gap
     expect text.contains("* Night 1 is over: {in_bed} in bed, {in_net} in the net.")
   }
 }
+
+test "a full site can all say their longest line at once, whatever its bytes, and drop nobody" {
+  line = concat(["say ", List.filled(396, each(u8('z'), u8(0xff)))])
+  var game = Game { night: Night([]), gap: 48, seed: 0 }, tx = Tx.for_test()
+  names = List.filled_by(256, i => i.zero_pad(16))
+  for name in names { expect game.crew.add(name) }
+  for name in names {
+    game.run(edit tx, name, command.parse(line) catch _ { continue })
+  }
+
+  for name in names { expect not game.crew.take_outbox(name).is_last }
+}
