@@ -24,6 +24,9 @@ pub fn parse_name(line: [u8]) -> Text fails Refusal {
 }
 
 pub fn parse(line: [u8]) -> Command fails Refusal {
+  // Nobody is sent more than was typed. The pace of lines and the size of an outbox count on that.
+  claim if succeeds and result is :say(message) { message.size <= line.size }
+
   text = line.utf8_lossy().replace("\t", " ")
 
   // With a control character, a message could take over someone else's terminal.
