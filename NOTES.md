@@ -34,4 +34,5 @@ SPEC.md is a brief, so these were decided here. The owner may want them otherwis
 - Climbing into a cab, even one's own, starts its 120 seconds again. Looking, talking or a refused line doesn't.
 - The night is kept, paused, when everyone has gone.
 - A name is 1 to 16 letters or digits, shown in lower case, and has to be given within a minute of connecting, however many tries that takes.
+- A line that isn't UTF-8, or has a control character in it, is refused.
 - The site holds 256 connections. A line over 400 bytes ends its connection, and so does not reading for a minute or falling 256 KB behind. Each client's lines are paced to about 1 KB a second.

@@ -27,7 +27,8 @@ pub fn parse(line: [u8]) -> Command fails Refusal {
   // Nobody is sent more than was typed. The pace of lines and the size of an outbox count on that.
   claim if succeeds and result is :say(message) { message.size <= line.size }
 
-  text = line.utf8_lossy().replace("\t", " ")
+  typed = line.utf8() else fail Refusal { reason: "That line isn't UTF-8 text." }
+  text = typed.replace("\t", " ")
 
   // With a control character, a message could take over someone else's terminal.
   if text.chars.any(c => c.is_unsafe_to_print()) {

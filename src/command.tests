@@ -36,6 +36,11 @@ test "a line with any bad part is refused" {
   expect parse(line) fails Refusal { .. }
 }
 
+test "a message may be in any language, but has to be UTF-8" {
+  expect parse("say café\t晚安") == :say("café 晚安")
+  expect parse(concat(["say caf", [u8(0xe9)]])) fails Refusal { .. }
+}
+
 test "no line makes the parser panic" (line: List<u8>) {
   _ = parse(line) catch _ { :look }
   _ = parse_name(line) catch _ { "" }
