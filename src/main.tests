@@ -1,7 +1,7 @@
 // These tests run the real main on a simulated network and clock, so a wait takes no time and a
 // race can be repeated.
 import tasks
-import server/scenarios { checkpoint, close, send_sigterm, wait, write_bytes }
+import server/scenarios { checkpoint, close, send_sigterm, wait, write_bytes, write_bytes_until }
 
 fn with_server(scenario: fn()) {
   scenarios.run(main, settings: ["--listen", "127.0.0.1:8090", "--seed", "1"], scenario)
@@ -13,6 +13,11 @@ fn send(connection: Str, text: Str) -> Text {
 }
 
 fn receive(connection: Str) -> Text { send(connection, "") }
+
+// Sends text, and counts how often `answer` has come by the time that `span` is up.
+fn count_within(connection: Str, text: Str, answer: Str, span: Duration) -> Int {
+  write_bytes_until(connection, text, span, _ => false).bytes().utf8_lossy().count(answer)
+}
 
 // Connects each player under their own name, and skips the greetings.
 fn clock_in(names: [Text]) {
@@ -95,6 +100,13 @@ test "a flood of lines is passed on at about 1 KB a second, and none is lost" wi
     expect receive("bob").count("<ann>") == 6
     wait(6s)
     expect receive("bob").count("<ann>") == 14
+  })
+}
+
+test "a flood of tries at a taken name is answered at the same pace" with scenarios {
+  with_server(() => {
+    clock_in(["ann"])
+    expect count_within("other", "ann\n".repeat(200), "That name is taken.", 1s) == 44
   })
 }
 
