@@ -3,6 +3,8 @@
 import tasks
 import server/scenarios { checkpoint, close, send_sigterm, wait, write_bytes, write_bytes_until }
 
+type LineSize = Int where 0 <= it <= 400
+
 fn with_server(scenario: fn()) {
   scenarios.run(main, settings: ["--listen", "127.0.0.1:8090", "--seed", "1"], scenario)
 }
@@ -107,6 +109,24 @@ test "a flood of tries at a taken name is answered at the same pace" with scenar
   with_server(() => {
     clock_in(["ann"])
     expect count_within("other", "ann\n".repeat(200), "That name is taken.", 1s) == 44
+  })
+}
+
+test "every line takes 20 ms and 1 ms a byte, whoever sends it" (size: LineSize) with scenarios {
+  (before, start, answer) = each(
+    ("", "a b", "? A name is"),
+    ("", "ann", "? That name is taken."),
+    ("bob\n", "say hi", "<bob> hi"),
+    ("bob\n", "nonsense", "? I don't understand"),
+    ("bob\n", "raise", "? Take a crane first"),
+    ("bob\n", "help", "Orders queue up."),
+  )
+
+  line = start.pad_end(size)
+  with_server(() => {
+    clock_in(["ann"])
+    pause = 20ms + 1ms * line.size
+    expect count_within("other", before + "{line}\n".repeat(9), answer, pause * 7 / 2) == 4
   })
 }
 
@@ -340,8 +360,6 @@ test "a player who stops reading is dropped, and holds nobody up" with scenarios
     expect heard.contains("* bob clocks out.\n") and heard.contains("* Night 2 is over")
   })
 }
-
-type LineSize = Int where 0 <= it <= 400
 
 // News that waited for a player who is reading would count toward their being too far behind.
 test "whatever a player last typed, news reaches them at once" (size: LineSize) with scenarios {
