@@ -16,9 +16,21 @@ fn send(connection: Str, text: Str) -> Text {
 
 fn receive(connection: Str) -> Text { send(connection, "") }
 
-// Sends text, and counts how often `answer` has come by the time that `span` is up.
-fn count_within(connection: Str, text: Str, answer: Str, span: Duration) -> Int {
-  write_bytes_until(connection, text, span, _ => false).bytes().utf8_lossy().count(answer)
+// The milliseconds that each further copy of a line takes to be answered, to the nearest one.
+// Timing one copy too leaves out the time that a scene spends listening for more. That varies by
+// several milliseconds, so `count` has to be large.
+fn ms_per_line(connection: Str, line: Str, answer: Str, count: Size) -> Int {
+  times = [1, count].map(copies => {
+    wait(1s)
+    since = checkpoint()
+    _ = write_bytes_until(connection, "{line}\n".repeat(copies), 1m, reply => {
+      reply.bytes().utf8_lossy().count(answer) == copies
+    })
+
+    checkpoint().at - since.at
+  })
+
+  (times[1] - times[0] + (count - 1) / 2) / (count - 1)
 }
 
 // Connects each player under their own name, and skips the greetings.
@@ -68,6 +80,13 @@ test "a name has to come within a minute, whatever is sent meanwhile" with scena
   })
 }
 
+test "a name that's queued behind a minute of bad ones is too late" with scenarios {
+  with_server(() => {
+    reply = write_bytes("slow", "a b\n".repeat(2700) + "ann\n", 2m)
+    expect reply.is_closed() and not reply.bytes().contains("clocks in")
+  })
+}
+
 test "of the clients that ask for one name at once, one gets it" with scenarios {
   with_server(() => {
     replies = simulate(only: [], () => tasks.map_index(3, i => send("client-{i}", "ann\n")))
@@ -108,7 +127,8 @@ test "a flood of lines is passed on at about 1 KB a second, and none is lost" wi
 test "a flood of tries at a taken name is answered at the same pace" with scenarios {
   with_server(() => {
     clock_in(["ann"])
-    expect count_within("other", "ann\n".repeat(200), "That name is taken.", 1s) == 44
+    _ = receive("other")
+    expect ms_per_line("other", "ann", "That name is taken.", 200) == 23
   })
 }
 
@@ -125,8 +145,8 @@ test "every line takes 20 ms and 1 ms a byte, whoever sends it" (size: LineSize)
   line = start.pad_end(size)
   with_server(() => {
     clock_in(["ann"])
-    pause = 20ms + 1ms * line.size
-    expect count_within("other", before + "{line}\n".repeat(9), answer, pause * 7 / 2) == 4
+    _ = send("other", before)
+    expect ms_per_line("other", line, answer, 41) == 20 + line.size
   })
 }
 

@@ -78,12 +78,18 @@ fn deliver(edit connection: listener.Connection, name: Str) -> Bool {
 }
 
 fn clock_in(edit connection: listener.Connection) -> Player {
+  prompt = "What's your name?\n"
+  connection.send(prompt)
+  connection.mark_idle()
   loop {
-    connection.send("What's your name?\n")
-    connection.mark_idle()
     line = connection.read_line(max_line_size)
     return join(line) catch refusal {
-      connection.send("? {refusal.reason}\n")
+      connection.send("? {refusal.reason}\n{prompt}")
+      connection.flush()
+      connection.mark_idle()
+
+      // The time to give a name may run out here, with more lines waiting to be read.
+      if tasks.sleep(pause_after(line)) is not :woke { fail listener.EndReason.idle }
       continue
     }
   }
