@@ -92,6 +92,14 @@ test "a sleeper waits for their doorway to clear" {
   expect night.tick() == [:arrives(1, :north_west)]
 }
 
+test "a load that's left in one doorway doesn't keep the night's sleepers in" {
+  var night = Night(schedule(1, 48))
+  night.add_orders(:a, [:repeat(:extend, 2), :repeat(:swing_left, 4), :hoist_to(4)])
+  while not night.is_over() { _ = night.tick() }
+  expect night.site.girders[0] == helpers.load_at("b3", 4, :east)
+  expect night.tally == Tally { in_bed: 0, in_net: 6 }
+}
+
 test "sleepers come all night, and never twice running by one door" (seed: Int, gap: Gap) {
   arrivals = schedule(seed, gap)
   expect arrivals.size == 1 + 285 / gap
