@@ -97,6 +97,9 @@ pub fn Night.tick(edit self) -> List<Event> {
   claim Night.walk_everyone.calls.size == if @now % 3 == 0 { 1 } else { 0 }
   claim before Night.walk_everyone { Night.work.calls.size == Cab.all.size }
 
+  // Sleepers keep coming. Until dawn, one who's due stays in only if every doorway is blocked.
+  claim if @arrived == old @arrived and @now < 360 { @has_nobody_to_admit() }
+
   // The score goes up by just the fates that are announced.
   claim is_scored(old @tally, [], @tally, result)
 
@@ -241,12 +244,19 @@ spec fn last_step(before: Site, sleeper: Sleeper) -> Event {
 
 // A sleeper whose doorway is blocked waits indoors, and so do those who are due after them.
 fn Night.admit_next(edit self, edit events: List<Event>) {
+  claim if @arrived == old @arrived { @has_nobody_to_admit() }
+
   Arrival { due, door } = @arrivals.get(@arrived) else return
   if @now < due { return }
   if @site.admit(Sleeper { id: @arrived, footing: door.footing(), heading: door.heading }) {
     events.push(:arrives(@arrived, door))
     @arrived += 1
   }
+}
+
+spec fn Night.has_nobody_to_admit(self) -> Bool {
+  not (@arrivals.get(@arrived) is some(next) and next.due <= @now)
+    or every door: Door { @site.is_blocked(door.footing()) }
 }
 
 fn Night.clear_site(edit self, edit events: List<Event>) {

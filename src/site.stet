@@ -129,9 +129,18 @@ fn Site.has_room(self, zone: Zone) -> Bool {
     and @sleepers.all(sleeper => not @body_at(sleeper.footing).touches(zone))
 }
 
+// Whether a girder, a fixture or a sleeper is where someone on this spot would stand.
+pub spec fn Site.is_blocked(self, footing: Footing) -> Bool {
+  (square, level) = (@square(footing), @level(footing) + 1)
+  @has_girder_at(square, level)
+    or any fixture in @fixtures { fixture.zone().holds(square.x, square.y, level) }
+    or any sleeper in @sleepers { @is_in(sleeper, square, level) }
+}
+
 // Returns false if someone or something is in the doorway.
 pub fn Site.admit(edit self, sleeper: Sleeper) -> Bool {
   require is_footing(@girders, sleeper.footing)
+  claim result == not (old self).is_blocked(sleeper.footing)
   claim @sleepers == if result { old @sleepers + [sleeper] } else { old @sleepers }
 
   if not @has_room(@body_at(sleeper.footing)) { return false }
