@@ -6,6 +6,7 @@ SPEC.md is a brief, so these were decided here. The owner may want them otherwis
 - **What does a disturbed sleeper do?** One hard landing makes them restless, and a second one while they're restless wakes them. Noise never turns them, since only a bump may.
 - **When do ends meet?** When the end squares touch in a line or at a corner. Girders that lie side by side, or in a T, don't meet, and a sleeper bumps into the other one.
 - **Can a sleeper fall onto a lower girder?** No. That would be crossing at different heights, so the net catches them.
+- **What if a doorway is blocked?** The sleeper takes the next clear one, clockwise, and the forecast names it. So a parked load can steer sleepers, but can't stop them: the cranes can block two of the four at most.
 - **Do jibs collide?** No, they pass above everything. Girders, cables and riders do.
 
 ## Rules that must always hold
@@ -18,6 +19,7 @@ SPEC.md is a brief, so these were decided here. The owner may want them otherwis
 7. Nobody else can drive my crane while I'm at work in its cab. I can be relieved only after 120 game seconds without an order.
 8. Every sleeper who's out takes exactly one step every 3 seconds.
 9. A bang reaches every sleeper in its range, and no others.
+10. Sleepers keep coming all night. One who's due stays indoors only while every doorway is blocked.
 
 ## Other rules that a player would notice
 - A hook reaches the squares that are 2 to 5 from its mast, counting a diagonal as one. Levels go from 1 to 7, and a load has to stay on the map.
@@ -28,7 +30,6 @@ SPEC.md is a brief, so these were decided here. The owner may want them otherwis
 - In each second the cranes move first, A to C, and then the sleepers, earliest first. So a girder that arrives with the footstep is in time.
 - A crane that's stopped by something forgets its other orders. A line with a bad order in it is refused whole. A crane holds 32 orders, and a count is at most 99.
 - A drop ends where an end of the load meets a girder or a bed, or just above whatever is beneath, and the crane's other orders go on. It's heard 2 squares from the hook, and 2 more for each level fallen, at any height. A sleeper stays restless for 30 seconds.
-- A sleeper whose doorway is blocked waits indoors, along with those due after them. Everyone steps on the same beat, so their first step may come in under 3 seconds. Anyone still indoors at dawn isn't counted.
 - A night lasts 360 seconds, or until its last sleeper is counted. Anyone still out at dawn goes to the net. The cranes are then parked and lose their orders, but keep their operators.
 - Sleepers come every 48 seconds at first. That shrinks by 9, down to 12, after a night when more got to bed than to the net, and otherwise grows back by 9.
 - Climbing into a cab, even one's own, starts its 120 seconds again. Looking, talking or a refused line doesn't.

@@ -1,7 +1,7 @@
 // Projects everyone's footsteps, by playing out a copy of the night with the orders given so far.
 import ./crane { Report }
 import ./girder { Girder }
-import ./layout { Cab }
+import ./layout { Cab, Door }
 import ./night { Fate, Night }
 import ./space { Heading, Square }
 
@@ -12,6 +12,7 @@ pub data Boarding { cab: Cab, ticks: Int }
 
 pub data Walk {
   id: Size,
+  door: Door?,  // the one that they'll come out of, unless they're out already
   footsteps: List<Footstep>,
   boarding: Boarding?,  // when they next step onto a load
   ticks: Int,           // until the walk ends
@@ -30,15 +31,17 @@ pub data Forecast {
 pub fn of(present: Night) -> Forecast {
   var future = present, forecast = Forecast { walks: [], lifts: Map() }
   var footsteps = List.filled(present.arrivals.size, List<Footstep>())
-  var boardings = Map<Size, Boarding>()
+  var doors = Map<Size, Door>(), boardings = Map<Size, Boarding>()
   while not future.is_over() {
     events = future.tick()
     ticks = future.now - present.now
     for event in events {
       match event {
+        :arrives(id, door) => doors[id] = door
         :boards(id, cab) if not boardings.has(id) => boardings[id] = Boarding { cab, ticks }
         :leaves(id, fate, square) if id <= present.arrived => forecast.walks.push(Walk {
           id,
+          door: doors.get(id),
           footsteps: footsteps[id],
           boarding: boardings.get(id),
           ticks,

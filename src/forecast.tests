@@ -121,12 +121,13 @@ fn play_out(take future: ModelNight) -> List<Second> {
 
 // Returns none for a sleeper who isn't out during these seconds.
 fn walk_in(seconds: [Second], id: Size) -> Walk? {
-  var footsteps = List<Footstep>(), boardings = List<Boarding>()
+  var footsteps = List<Footstep>(), boardings = List<Boarding>(), door: Door? = none
   for i, second in seconds {
     for event in second.events {
+      if event is :arrives(who, used) and who == id { door = used }
       if event is :boards(who, cab) and who == id { boardings.push(Boarding { cab, ticks: i + 1 }) }
       if event is :leaves(who, fate, square) and who == id {
-        return Walk { id, footsteps, boarding: boardings.first(), ticks: i + 1, fate, square }
+        return Walk { id, door, footsteps, boarding: boardings.first(), ticks: i + 1, fate, square }
       }
     }
 

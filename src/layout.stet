@@ -12,7 +12,8 @@ pub table Cab | letter: Str | mast: Str | hook: Str {
   c           | "C"         | "r7"      | "r9"
 }
 
-// A door opens onto the back end of a girder, which leads away from it. What each one needs:
+// A door opens onto the back end of a girder, which leads away from it. They're listed clockwise,
+// and each needs something else:
 // - north_west: a bridge.
 // - north_east: a lift, since the far side is two levels down.
 // - south_east: two girders end to end, or one that ferries its rider.

@@ -49,7 +49,7 @@ pub type Night {
   // Each cab has a crane, which carries that cab's load.
   claim @cranes.size == Cab.all.size and every i, crane in @cranes { crane.load == i }
 
-// The first sleeper takes the easiest door, and no two in a row take the same one.
+// The first sleeper takes the easiest door, and no two in a row try the same one.
 pub fn schedule(seed: Int, gap: Gap) -> List<Arrival> {
   var rng = random.new(seed), arrivals = List<Arrival>(), door = Door.north_west
   for due in first_arrival..=last_arrival by gap {
@@ -242,15 +242,19 @@ spec fn last_step(before: Site, sleeper: Sleeper) -> Event {
   }
 }
 
-// A sleeper whose doorway is blocked waits indoors, and so do those who are due after them.
+// A sleeper whose doorway is blocked takes the next clear one, clockwise.
 fn Night.admit_next(edit self, edit events: List<Event>) {
   claim if @arrived == old @arrived { @has_nobody_to_admit() }
 
-  Arrival { due, door } = @arrivals.get(@arrived) else return
+  Arrival { due, door: first_choice } = @arrivals.get(@arrived) else return
   if @now < due { return }
-  if @site.admit(Sleeper { id: @arrived, footing: door.footing(), heading: door.heading }) {
-    events.push(:arrives(@arrived, door))
-    @arrived += 1
+  for turns in 0..Door.all.size {
+    door = Door.all[(Int(first_choice) + turns) % Door.all.size]
+    if @site.admit(Sleeper { id: @arrived, footing: door.footing(), heading: door.heading }) {
+      events.push(:arrives(@arrived, door))
+      @arrived += 1
+      return
+    }
   }
 }
 

@@ -1,4 +1,5 @@
-import ./helpers { at }
+import ./helpers { at, load_at }
+import ./girder { Girder }
 
 // One sleeper comes out of `door` at tick 15. Returns all that happens to them.
 fn walk_from(door: Door, plans: [(Cab, List<Order>)]) -> List<Event> {
@@ -6,6 +7,12 @@ fn walk_from(door: Door, plans: [(Cab, List<Order>)]) -> List<Event> {
   for (cab, orders) in plans { night.add_orders(cab, orders) }
   while not night.is_over() { events.append(night.tick()) }
   events.filter(event => event is not :reports(_, _))
+}
+
+fn night_with(loads: [Girder], take arrivals: List<Arrival>) -> Night {
+  plan = layout.new_site()
+  site = Site(loads + plan.girders[loads.size..], plan.fixtures)
+  Night { site, cranes: layout.new_cranes(), arrivals }
 }
 
 fn fate_from(door: Door, plans: [(Cab, List<Order>)]) -> Fate {
@@ -85,18 +92,40 @@ test "the net takes whoever is still out at dawn" {
   expect night.tally == Tally { in_bed: 0, in_net: 1 }
 }
 
-test "a sleeper waits for their doorway to clear" {
-  var night = Night([Arrival { due: 1, door: :north_west }, Arrival { due: 1, door: :north_west }])
-  expect night.tick() == [:arrives(0, :north_west)]
-  expect night.tick() == []
+test "a sleeper takes the next clear doorway, clockwise" {
+  var night = Night(List.filled(3, Arrival { due: 1, door: :south_west }))
+  expect night.tick() == [:arrives(0, :south_west)]
   expect night.tick() == [:arrives(1, :north_west)]
+  expect night.tick() == [:arrives(2, :south_west)]
+}
+
+// A sleeper fills the level above a doorway, so these loads block all but the south-west one.
+test "a sleeper waits if every doorway is blocked" {
+  loads = [load_at("b3", 4, :east), load_at("v3", 6, :east), load_at("v11", 3, :east)]
+  var night = night_with(loads, List.filled(2, Arrival { due: 1, door: :north_west }))
+  expect night.tick() == [:arrives(0, :south_west)]
+  expect night.tick() == []
+  expect night.tick() == [:arrives(1, :south_west)]
+}
+
+// Crane A reaches the western doorways, C the eastern ones, and B none.
+test "whichever doorways the cranes block, everyone comes on time" (seed: Int, gap: Gap) {
+  west = each(load_at("b3", 4, :east), load_at("d12", 5, :north))
+  east = each(load_at("v3", 6, :east), load_at("v11", 3, :east))
+  var night = night_with([west, load_at("l5", 5, :east), east], schedule(seed, gap))
+  while not night.is_over() {
+    _ = night.tick()
+    expect night.arrived == night.arrivals.count(arrival => arrival.due <= night.now)
+  }
+
+  expect night.tally.in_net == night.arrivals.size
 }
 
 test "a load that's left in one doorway doesn't keep the night's sleepers in" {
   var night = Night(schedule(1, 48))
   night.add_orders(:a, [:repeat(:extend, 2), :repeat(:swing_left, 4), :hoist_to(4)])
   while not night.is_over() { _ = night.tick() }
-  expect night.site.girders[0] == helpers.load_at("b3", 4, :east)
+  expect night.site.girders[0] == load_at("b3", 4, :east)
   expect night.tally == Tally { in_bed: 0, in_net: 6 }
 }
 

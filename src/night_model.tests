@@ -143,9 +143,18 @@ pub fn ModelNight.tick(edit self) -> List<Event> {
   replace(edit @news, [])
 }
 
-fn ModelNight.open(edit self, door: Door) {
+table clockwise_from(door: Door) -> [Door; 4] {
+  :north_west => [:north_west, :north_east, :south_east, :south_west]
+  :north_east => [:north_east, :south_east, :south_west, :north_west]
+  :south_east => [:south_east, :south_west, :north_west, :north_east]
+  :south_west => [:south_west, :north_west, :north_east, :south_east]
+}
+
+fn ModelNight.open(edit self, wanted: Door) {
+  doors = clockwise_from(wanted)
+  door =
+    doors.first_where(one => not @cubes.is_solid(in_doorway(0, one).feet.plus(0, 0, 1))) else return
   person = in_doorway(@arrived, door)
-  if @cubes.is_solid(person.feet.plus(0, 0, 1)) { return }
   @cubes.people.push(person)
   @news.push(:arrives(person.id, door))
   @arrived += 1
@@ -330,9 +339,10 @@ fn hard_cases(before: Night, after: Night, events: [Event]) -> List<Text> {
     ("someone gets to bed", events.any(event => event is :leaves(_, :in_bed, _))),
     ("a sleeper stops a crane", events.any(event => event is :reports(_, :stopped(:sleeper(_))))),
     ("a cable stops a crane", events.any(event => event is :reports(_, :stopped(:cable(_))))),
+    ("a sleeper is late", after.arrivals.get(after.arrived) is some(next) and next.due < after.now),
     (
       "a doorway is blocked",
-      after.arrivals.get(after.arrived) is some(next) and next.due < after.now,
+      events.any(event => event is :arrives(id, door) and door != after.arrivals[id].door),
     ),
   ]
 
@@ -351,5 +361,5 @@ test "the random nights reach the hard cases" {
     }
   }
 
-  expect seen.size == 12
+  expect seen.size == 13
 }

@@ -94,22 +94,27 @@ fn lift(planned: Lift) -> Text {
 // Such as "Mo, at c3 level 3 going east: FALLS off e3 in 9s".
 pub fn walk(tonight: Night, projected: Walk) -> Text {
   boarding = projected.boarding.map(next => "boards {next.cab.letter} in {next.ticks}s, ") else ""
-  "{sleeper_name(projected.id)}, {whereabouts(tonight, projected.id)}: {boarding}{ending(projected)}"
+  "{sleeper_name(projected.id)}, {whereabouts(tonight, projected)}: {boarding}{ending(projected)}"
 }
 
-fn whereabouts(tonight: Night, id: Size) -> Text {
-  if tonight.site.sleepers.first_where(sleeper => sleeper.id == id) is some(sleeper) {
-    square = tonight.site.square(sleeper.footing)
-    level = tonight.site.level(sleeper.footing)
-    unrest = sleeper.restless_until - tonight.now
-    mood = if unrest > 0 { ", restless for {unrest}s" } else { "" }
-    return "at {square.name()} level {level} going {sleeper.heading.name}{mood}"
+fn whereabouts(tonight: Night, projected: Walk) -> Text {
+  if projected.door is some(door) {
+    place = "{door.square} level {door.level}"
+    ticks = tonight.arrivals[projected.id].due - tonight.now
+    return if ticks > 0 {
+      "due at {place} in {ticks}s"
+    } else {
+      "waiting behind the door at {place}"
+    }
   }
 
-  arrival = tonight.arrivals[id]
-  door = "{arrival.door.square} level {arrival.door.level}"
-  if arrival.due <= tonight.now { return "waiting behind the door at {door}" }
-  "due at {door} in {arrival.due - tonight.now}s"
+  sleeper = tonight.site.sleepers.first_where(sleeper => sleeper.id == projected.id)
+    else panic("a walk without a door is for someone who's out")
+  square = tonight.site.square(sleeper.footing)
+  level = tonight.site.level(sleeper.footing)
+  unrest = sleeper.restless_until - tonight.now
+  mood = if unrest > 0 { ", restless for {unrest}s" } else { "" }
+  "at {square.name()} level {level} going {sleeper.heading.name}{mood}"
 }
 
 fn ending(projected: Walk) -> Text {

@@ -16,19 +16,31 @@ test "a walk says where a sleeper is, and how it will end" {
     == "Mo, at b3 level 3 going east, restless for 28s: boards A in 12s, reaches the bed at l3 in 30s"
 }
 
-test "a sleeper whose doorway is blocked is said to be waiting" {
+fn whereabouts_of(tonight: Night, id: Size) -> Text {
+  projected = forecast.of(tonight).walks.first_where(walk => walk.id == id)
+    else panic("they aren't in the forecast")
+  whereabouts(tonight, projected)
+}
+
+test "a sleeper whose doorway will be blocked is due at the one that they'll take" {
+  var tonight = Night([night.Arrival { due: 15, door: :north_west }])
+  tonight.add_orders(:a, [:repeat(:extend, 2), :repeat(:swing_left, 4), :hoist_to(4)])
+  expect whereabouts_of(tonight, 0) == "due at w3 level 5 in 15s"
+}
+
+test "a sleeper who's overdue is said to be waiting" {
   var tonight = Night(List.filled(2, night.Arrival { due: 3, door: :north_west }))
   for _ in 0..3 { _ = tonight.tick() }
-  expect whereabouts(tonight, 1) == "waiting behind the door at a3 level 3"
+  expect whereabouts_of(tonight, 1) == "waiting behind the door at w3 level 5"
 }
 
 test "a sleeper is called restless until their 30 seconds are up" {
   var tonight = Night([night.Arrival { due: 3, door: :north_west }])
   tonight.add_orders(:a, [:hook_to(at("g3")), :drop])  // It lands at tick 4.
   for _ in 0..33 { _ = tonight.tick() }
-  expect whereabouts(tonight, 0).ends_with("going east, restless for 1s")
+  expect whereabouts_of(tonight, 0).ends_with("going east, restless for 1s")
   _ = tonight.tick()
-  expect whereabouts(tonight, 0).ends_with("going east")
+  expect whereabouts_of(tonight, 0).ends_with("going east")
 }
 
 test "a stop names what's in the way" {
