@@ -35,3 +35,15 @@ test "the highest girder on a square is the one that shows, down to level 1" {
   expect draw(tonight, forecast.of(tonight), none).lines()[3]
     == " 3 =3==3==3==3=-5-(A)-5- . =3==3==3=z3z=3==3==3=(B)-1- . =5==5==5==5==5="
 }
+
+test "a fall is marked even where a later sleeper will cross safely" {
+  var tonight = Night([15, 39].map(due => night.Arrival { due, door: :south_east }))
+  tonight.add_orders(:c, [:hook_to(at("q11")), :hoist_to(2)])
+  tonight.add_orders(:b, [:wait(25), :hook_to(at("n11")), :hoist_to(2)])
+  for _ in 0..30 { _ = tonight.tick() }
+
+  outlook = forecast.of(tonight)
+  expect outlook.walks.map(walk => (walk.fate, walk.square))
+    == [(:fell, at("p11")), (:in_bed, at("j7"))]
+  expect draw(tonight, outlook, none).lines()[11].ends_with("-2!(C<@M<=2<=2<=2<=2<=2<")
+}
