@@ -1,4 +1,5 @@
 import ./helpers { at }
+import ./night_model
 
 test "the map shows the building, the loads, the sleepers and their footsteps" {
   var tonight = Night([
@@ -46,4 +47,27 @@ test "a fall is marked even where a later sleeper will cross safely" {
   expect outlook.walks.map(walk => (walk.fate, walk.square))
     == [(:fell, at("p11")), (:in_bed, at("j7"))]
   expect draw(tonight, outlook, none).lines()[11].ends_with("-2!(C<@M<=2<=2<=2<=2<=2<")
+}
+
+test "in any night, the map shows everyone who's out and every fall to come" (seed: Int) {
+  var pair = night_model.Pair(seed)
+  while not pair.real.is_over() {
+    if pair.real.now % 13 == seed.floor_mod(13) { check_marks(pair.real) }
+    _ = pair.tick()
+  }
+}
+
+fn check_marks(tonight: Night) {
+  // The model's crowds can outnumber the names.
+  if tonight.arrived > 26 { return }
+
+  outlook = forecast.of(tonight)
+  rows = draw(tonight, outlook, none).lines()
+  occupied = tonight.site.sleepers.map(sleeper => tonight.site.square(sleeper.footing))
+  for square in occupied { expect rows[1 + square.y][3 + 3 * square.x] == '@' }
+  for walk in outlook.walks {
+    if walk.fate is :fell and not occupied.has(walk.square) {
+      expect rows[1 + walk.square.y][5 + 3 * walk.square.x] == '!'
+    }
+  }
 }
