@@ -19,7 +19,7 @@ pub fn draw(tonight: Night, outlook: Forecast, viewer: Cab?) -> Text {
   var canvas = Canvas { squares: List.filled(space.width * space.depth, "   ") }
   canvas.draw_reach(tonight, viewer)
   canvas.draw_building(tonight)
-  for walk in outlook.walks { canvas.draw_footsteps(walk) }
+  canvas.draw_footsteps(outlook.walks)
   for sleeper in tonight.site.sleepers {
     mark = "@{words.sleeper_name(sleeper.id).first_bytes(1)}{arrow(sleeper.heading)}"
     canvas.put(tonight.site.square(sleeper.footing), mark)
@@ -81,10 +81,16 @@ table edge_mark(is_load: Bool, is_east_west: Bool) -> Str {
   true  | false => ":"
 }
 
-// A footstep takes only a square's last character, so that its level still shows.
-fn Canvas.draw_footsteps(edit self, walk: Walk) {
-  for step in walk.footsteps { @annotate(step.square, arrow(step.heading)) }
-  if walk.fate is :fell { @annotate(walk.square, "!") }
+// A footstep takes only a square's last character, so that its level still shows. Falls come
+// last, so that nobody else's footstep can hide one.
+fn Canvas.draw_footsteps(edit self, walks: [Walk]) {
+  for walk in walks {
+    for step in walk.footsteps { @annotate(step.square, arrow(step.heading)) }
+  }
+
+  for walk in walks {
+    if walk.fate is :fell { @annotate(walk.square, "!") }
+  }
 }
 
 fn Canvas.annotate(edit self, square: Square, mark: Str) {
