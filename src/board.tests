@@ -1,3 +1,5 @@
+import ./command
+
 fn crane_a_line(seats: Cabs) -> Text {
   tonight = Night([])
   lines = draw(tonight, forecast.of(tonight), seats, "viewer")
@@ -12,4 +14,15 @@ fn with_operator(name: Str) -> Cabs {
 
 test "a player called free doesn't make their crane look free" {
   expect crane_a_line(with_operator("free")) != crane_a_line(Cabs())
+}
+
+// It takes the names from the line itself, so it holds however that's worded.
+test "no name can pass for an empty cab" {
+  empty = crane_a_line(Cabs())
+  for start in 0..empty.size {
+    for end in start..=empty.size {
+      name = command.parse_name(empty[start..end]) catch _ { continue }
+      expect crane_a_line(with_operator(name)) != empty
+    }
+  }
 }
