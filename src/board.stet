@@ -19,7 +19,7 @@ pub fn draw(tonight: Night, outlook: Forecast, seats: Cabs, viewer: Str) -> Text
   ]
 
   for cab in Cab.all {
-    operator = seats.operators.get(cab)?.name else "free"
+    operator = seats.operators.get(cab)?.name else "free cab"  // No name has a space.
     lines.push("Crane {cab.letter} ({operator}): {words.position(tonight.site.girders[Int(cab)])}")
     if not tonight.cranes[Int(cab)].orders.is_empty() {
       lines.push("  {words.intention(tonight, outlook, cab)}")

@@ -273,10 +273,10 @@ test "a newcomer's board shows where the orders given so far will lead" with sce
     clock_in(["ann"])
     _ = send("ann", "crane a\nto g3, drop\nleave\n")
     expect send("bob", "bob\n").ends_with("""
-      Crane A (free): f5 level 5 east-west
+      Crane A (free cab): f5 level 5 east-west
         will land hard at g3 level 3 east-west in 4s
-      Crane B (free): l5 level 5 east-west
-      Crane C (free): r9 level 5 east-west
+      Crane B (free cab): l5 level 5 east-west
+      Crane C (free cab): r9 level 5 east-west
       Mo, due at a3 level 3 in 15s: boards A in 30s, reaches the bed at l3 in 48s
       Type help for the rules, or begin with: crane a
       * bob clocks in.
