@@ -202,6 +202,10 @@ pub fn Site.walk(edit self, index: Size) -> Step {
     before.is_at_end(walker.footing) and before.is_at_end(footing)
   }
 
+  // They go on exactly when there's room, and their own girder or one that meets it is ahead.
+  claim (result is :walks(_))
+    == (before.has_room(Zone.at(ahead, level + 1)) and before.has_way_ahead(walker))
+
   // They bump only if something is there, and fall only if no girder or bed is.
   claim if result is :bumps {
     before.has_girder_at(ahead, level) or not before.has_room(Zone.at(ahead, level + 1))
@@ -231,6 +235,20 @@ spec fn Site.is_changed_to(self, sleepers: [Sleeper], index: Int, changed: Sleep
 
 spec fn Site.is_at_end(self, footing: Footing) -> Bool {
   footing.offset.abs() == @girders[footing.girder].arm
+}
+
+// Two ends meet in a line or at a corner, so the step runs along at least one of the girders.
+spec fn Site.has_way_ahead(self, sleeper: Sleeper) -> Bool {
+  (here, level) = (@square(sleeper.footing), @level(sleeper.footing))
+  (behind, ahead) = (here.moved(sleeper.heading, -1), here.moved(sleeper.heading))
+  underfoot = @girders[sleeper.footing.girder]
+  has_steel(underfoot, ahead, level) or any other in @girders {
+    @is_at_end(sleeper.footing)
+      and has_steel(other, ahead, level)
+      and other.middle.distance_to(ahead) == other.arm
+      and (has_steel(underfoot, behind, level)
+        or has_steel(other, ahead.moved(sleeper.heading), level))
+  }
 }
 
 spec fn Site.has_girder_at(self, square: Square, level: Int) -> Bool {
@@ -318,6 +336,11 @@ pub fn Site.move_load(edit self, load: Size, motion: Motion) -> Obstacle? {
     is_carried = result is none and was.footing.girder == load
     @sleepers[i]
       == if is_carried { Sleeper { ..was, heading: motion.turned(was.heading) } } else { was }
+  }
+
+  // The girder turns just as they do.
+  claim if result is none {
+    @girders[load].facing == motion.turned(before.girders[load].facing)
   }
 
   moved = @girders[load].after(motion) else return :limit
