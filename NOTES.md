@@ -8,6 +8,7 @@ SPEC.md is a brief, so these were decided here. The owner may want them otherwis
 - **Can a sleeper fall onto a lower girder?** No. That would be crossing at different heights, so the net catches them.
 - **What if a doorway is blocked?** The sleeper takes the next clear one, clockwise, and the forecast names it. So a parked load can steer sleepers, but can't stop them: the cranes can block two of the four at most.
 - **Do jibs collide?** No, they pass above everything. Girders, cables and riders do.
+- **Will strangers be able to reach the server?** It assumes a friendly crew, and has no limit for each address, since friends may share one. So one person can take all 256 places, or hold every cab by climbing in again. A full site's chat also drops a player on a slow link, who then loses their cab. A public server would need a limit for each address, and to skip chat for those who are behind.
 
 ## Rules that must always hold
 1. Nothing ever hits anything: a crane stops before its girder, its cable or its rider would touch steel, a cable or a sleeper.
@@ -23,7 +24,7 @@ SPEC.md is a brief, so these were decided here. The owner may want them otherwis
 
 ## Other rules that a player would notice
 - A hook reaches the squares that are 2 to 5 from its mast, counting a diagonal as one. Levels go from 1 to 7, and a load has to stay on the map.
-- `to` retracts first, swings the shorter way around (to the right in a tie), and extends whenever swinging would bring the hook no nearer. A `to` or `level` that's already met takes no time.
+- `to` retracts first, swings the shorter way around (to the right in a tie), and extends whenever swinging would bring the hook no nearer. From a ring's corner it extends diagonally, so it may pass a square beyond its goal, or be stopped there. A `to` or `level` that's already met takes no time.
 - A load keeps its compass direction as it swings. Only `turn` spins it, and that needs the 3 by 3 squares around the hook. A diagonal move needs the squares on both sides of it too.
 - A sleeper fills the level above their girder. They duck past cables, and bump into each other.
 - A bed takes any number of sleepers, from any side, on its own level.
@@ -36,4 +37,4 @@ SPEC.md is a brief, so these were decided here. The owner may want them otherwis
 - The night is kept, paused, when everyone has gone.
 - A name is 1 to 16 letters or digits, shown in lower case, and has to be given within a minute of connecting, however many tries that takes.
 - A line that isn't UTF-8, or has a control character in it, is refused.
-- The site holds 256 connections. A line over 400 bytes ends its connection, and so does not reading for a minute or falling 256 KB behind. Each client's lines are paced to about 1 KB a second.
+- The site holds 256 connections. A line over 400 bytes ends its connection, and so does not reading for a minute or falling 256 KB behind. Each connection's lines, including tries at a name, are paced to about 1 KB a second. That never delays what it's sent, and one that hangs up keeps its place until its last line's pause is over.

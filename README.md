@@ -39,26 +39,29 @@ NOTES.md has the finer rules.
 Proved, of the site:
 - No girder or cable is ever inside another girder, a column, a mast or a bed. Every sleeper stands on a girder, and is never inside any of those four or on the same spot as another sleeper.
 - A load moves only if the space that it, its cable and its riders sweep is free. Otherwise nothing moves.
-- A sleeper's step goes one square straight ahead on the same level, or turns them right because something is there, or takes them off the site. They change girders only from an end to an end, and fall only if no girder or bed is ahead.
+- A sleeper's step goes one square straight ahead on the same level, or turns them right because something is there, or takes them off the site. They go on whenever there's room and their own girder is ahead, or one whose end meets its end, and never otherwise. They fall only if no girder or bed is ahead.
 - When a load moves, its riders keep their spots on it and turn with it. No other girder or sleeper moves.
 
 Proved, of each second of a night:
 - Each crane works once, from A to C. Its hook goes one square at most, and only to a square in its reach. A crane that's stopped or has no orders moves nothing.
 - Then, in every third second and in no other, each sleeper who's out takes exactly one step.
+- Until dawn, the next sleeper comes out when they're due, unless every doorway is blocked.
 - A load that comes down more than a level makes a bang. Everyone in its range hears that once, and nobody else does. It wakes those who are restless, and makes the others restless for 30 seconds without moving or turning them.
 - Those walking, in bed and in the net add up to those who came, and nobody is out twice. A sleeper who steps off the site is in bed if a bed was ahead, and in the net if not. The score goes up by just the fates that the night reports, and dawn leaves nobody out.
 
 Proved, of the players:
-- Nobody sits in two cabs. Whatever others type, and whoever comes or goes, you keep yours for 120 game seconds after you climbed in or last gave an order. After that, anyone may have it.
+- Nobody sits in two cabs. While you stay connected, whatever others type and whoever comes or goes, you keep yours for 120 game seconds after you climbed in or last gave an order. After that, anyone may have it.
 - Your valid orders are queued on the crane that you sit in. No command touches any other crane, or anything else in the night.
+- A message to the crew is never longer than the line that was typed.
 - A tick moves the cabs' clock and the night on by one second, or by none if every cab is empty. Nothing else moves them.
 
 Checked as it runs: that the building's plan has nothing inside anything else, as each night begins.
 
 Only tested:
-- That nothing panics or loops forever. The proofs cover the calls that return.
-- The shapes of sweeps, how distances and turns are measured, exactly which ends meet, and what a sleeper bumps into. These are compared with a separate model made of cubes.
-- The cranes' timing and routes, where a drop ends, when sleepers come out, and who steps first. Whole nights, with crowds out and all three cranes at work, are compared with a separate model at every second.
+- That nothing panics or loops forever. The proofs cover the calls that return, and a panic in a tick would end the server.
+- That others can't get you disconnected. You're tested to stay on through floods of chat, if you can read as fast as they come: about 250 KB a second from a full site.
+- The shapes of sweeps, and how distances and turns are measured. These are compared with a separate model made of cubes.
+- The cranes' timing and routes, where a drop ends, when sleepers are due, which door they take, and who steps first. Whole nights, with crowds out and all three cranes at work, are compared with a separate model at every second.
 - That the projected footsteps come true. They're compared with the real night and with that model.
 - That a line is read as the right command and run under its sender's name, that a refused one changes nothing, and that ticks come as often as `--tick` says.
 - The pace of later nights, the map, the messages and the connections, including their limits, races between players and a full site of 256.
