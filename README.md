@@ -45,21 +45,21 @@ Proved, of the site:
 Proved, of each second of a night:
 - Each crane works once, from A to C. Its hook goes one square at most, and only to a square in its reach. A crane that's stopped or has no orders moves nothing.
 - Then, in every third second and in no other, each sleeper who's out takes exactly one step.
-- Until dawn, the next sleeper comes out when they're due, unless every doorway is blocked.
+- Until dawn, nobody is kept indoors when they're next and due, unless every doorway is blocked.
 - A load that comes down more than a level makes a bang. Everyone in its range hears that once, and nobody else does. It wakes those who are restless, and makes the others restless for 30 seconds without moving or turning them.
 - Those walking, in bed and in the net add up to those who came, and nobody is out twice. A sleeper who steps off the site is in bed if a bed was ahead, and in the net if not. The score goes up by just the fates that the night reports, and dawn leaves nobody out.
 
 Proved, of the players:
 - Nobody sits in two cabs. While you stay connected, whatever others type and whoever comes or goes, you keep yours for 120 game seconds after you climbed in or last gave an order. After that, anyone may have it.
 - Your valid orders are queued on the crane that you sit in. No command touches any other crane, or anything else in the night.
-- A message to the crew is never longer than the line that was typed.
+- The message that's read from a `say` is never longer than the line that was typed.
 - A tick moves the cabs' clock and the night on by one second, or by none if every cab is empty. Nothing else moves them.
 
 Checked as it runs: that the building's plan has nothing inside anything else, as each night begins.
 
 Only tested:
 - That nothing panics or loops forever. The proofs cover the calls that return, and a panic in a tick would end the server.
-- That others can't get you disconnected. You're tested to stay on through floods of chat, if you can read as fast as they come: about 250 KB a second from a full site.
+- That a flood of chat doesn't disconnect you, as long as you read as fast as it comes. A full site can send about 250 KB a second.
 - The shapes of sweeps, and how distances and turns are measured. These are compared with a separate model made of cubes.
 - The cranes' timing and routes, where a drop ends, when sleepers are due, which door they take, and who steps first. Whole nights, with crowds out and all three cranes at work, are compared with a separate model at every second.
 - That the projected footsteps come true. They're compared with the real night and with that model.
