@@ -1,14 +1,7 @@
 # Notes
 
 ## Open questions about the spec
-SPEC.md is a brief, so these were decided here. The owner may want them otherwise.
-- **Which way does a sleeper turn at a bump?** Always a quarter turn to their right.
-- **What does a disturbed sleeper do?** One hard landing makes them restless, and a second one while they're restless wakes them. Noise never turns them, since only a bump may.
-- **When do ends meet?** When the end squares touch in a line or at a corner. Girders that lie side by side, or in a T, don't meet, and a sleeper bumps into the other one.
-- **Can a sleeper fall onto a lower girder?** No. That would be crossing at different heights, so the net catches them.
-- **What if a doorway is blocked?** The sleeper takes the next clear one, clockwise, and the forecast names it. So a parked load can steer sleepers, but can't stop them: the cranes can block two of the four at most.
-- **Do jibs collide?** No, they pass above everything. Girders, cables and riders do.
-- **Will strangers be able to reach the server?** It assumes a friendly crew, and has no limit for each address, since friends may share one. So one person can take all 256 places, or hold every cab by climbing in again. A full site's chat also drops a player on a slow link, who then loses their cab. A public server would need a limit for each address, and to skip chat for those who are behind.
+None.
 
 ## Rules that must always hold
 1. Nothing ever hits anything: a crane stops before its girder, its cable or its rider would touch steel, a cable or a sleeper.
@@ -21,20 +14,33 @@ SPEC.md is a brief, so these were decided here. The owner may want them otherwis
 8. Every sleeper who's out takes exactly one step every 3 seconds.
 9. A bang reaches every sleeper in its range, and no others.
 10. Sleepers keep coming all night. One who's due stays indoors only while every doorway is blocked.
+11. A trial changes nothing in the game, and tells me exactly what giving those orders at that moment would.
+12. An order behind a cue never starts before the cue is met, and isn't held back once it is.
+13. Cranes never wait for each other in a circle.
 
 ## Other rules that a player would notice
 - A hook reaches the squares that are 2 to 5 from its mast, counting a diagonal as one. Levels go from 1 to 7, and a load has to stay on the map.
 - `to` retracts first, swings the shorter way around (to the right in a tie), and extends whenever swinging would bring the hook no nearer. From a ring's corner it extends diagonally, so it may pass a square beyond its goal, or be stopped there. A `to` or `level` that's already met takes no time.
 - A load keeps its compass direction as it swings. Only `turn` spins it, and that needs the 3 by 3 squares around the hook. A diagonal move needs the squares on both sides of it too.
+- Jibs pass above everything. Only girders, cables and riders collide.
+- Two ends meet when their squares touch in a line or at a corner. Girders that lie side by side, or in a T, don't meet, and a sleeper bumps into the other one.
+- A sleeper never falls onto a lower girder. The net catches them.
+- A sleeper whose doorway is blocked takes the next clear one, clockwise, and the forecast names it. The cranes can block two of the four at most.
 - A sleeper fills the level above their girder. They duck past cables, and bump into each other.
 - A bed takes any number of sleepers, from any side, on its own level.
 - In each second the cranes move first, A to C, and then the sleepers, earliest first. So a girder that arrives with the footstep is in time.
 - A crane that's stopped by something forgets its other orders. A line with a bad order in it is refused whole. A crane holds 32 orders, and a count is at most 99.
+- A cue is an order like any other: it counts toward the 32, and is forgotten with the rest. It takes no count.
+- A cue is looked at only at the start of its crane's turn, once the orders before it are done. If it's met, the next order starts in that second. So a crane that waits for an earlier letter starts in the second that the other ends, and one that waits for a later letter starts in the next. `raise, wait clear` ends in its fourth second.
+- A line is refused if it would have a crane wait for itself, directly or through others, counting every `wait crane` that would then be queued anywhere. That reason is given ahead of too many orders or a square out of reach.
+- A crane's forecast says that it will still be waiting if the night will end with a cue first in its queue. However it ends, it adds the BANG of the first drop that will land tonight with orders behind it.
+- Everyone is told when a line changes the words of another crane's forecast, from A to C, straight after the line's own forecast.
+- The board, the map and the fall warnings cover the sleepers who are out and the next to come. A reply to orders adds each later one who will board that crane while it has orders, soonest to end first. A crane that ends in the second that they board has none by then. A sleeper's line names the first crane that they'll board, which may be another.
 - A drop ends where an end of the load meets a girder or a bed, or just above whatever is beneath, and the crane's other orders go on. It's heard 2 squares from the hook, and 2 more for each level fallen, at any height. A sleeper stays restless for 30 seconds.
 - A night lasts 360 seconds, or until its last sleeper is counted. Anyone still out at dawn goes to the net. The cranes are then parked and lose their orders, but keep their operators.
 - Sleepers come every 48 seconds at first. That shrinks by 9, down to 12, after a night when more got to bed than to the net, and otherwise grows back by 9.
-- Climbing into a cab, even one's own, starts its 120 seconds again. Looking, talking or a refused line doesn't.
+- Climbing into a cab, even one's own, starts its 120 seconds again. Looking, talking, a trial, a refused line or a crane's waiting doesn't.
 - The night is kept, paused, when everyone has gone.
 - A name is 1 to 16 letters or digits, shown in lower case, and has to be given within a minute of connecting, however many tries that takes.
 - A line that isn't UTF-8, or has a control character in it, is refused.
-- The site holds 256 connections. A line over 400 bytes ends its connection, and so does not reading for a minute or falling 256 KB behind. Each connection's lines, including tries at a name, are paced to about 1 KB a second. That never delays what it's sent, and one that hangs up keeps its place until its last line's pause is over.
+- The site holds 256 connections. It has no limit for each address. A line over 400 bytes, counting any `try` before its orders, ends its connection, and so does not reading for a minute or falling 256 KB behind. Each connection's lines, including tries at a name, are paced to about 1 KB a second. That never delays what it's sent, and one that hangs up keeps its place until its last line's pause is over.
