@@ -75,6 +75,11 @@ fn parse_order(text: Str) -> Order fails Refusal {
     ["retract", ..] => :repeat(:retract, parse_count(words[1..]))
     ["raise", ..] => :repeat(:raise, parse_count(words[1..]))
     ["lower", ..] => :repeat(:lower, parse_count(words[1..]))
+    ["wait", "rider"] => :wait_for(:rider)
+    ["wait", "clear"] => :wait_for(:clear)
+    ["wait", "rider" | "clear", ..] => fail Refusal {
+      reason: "A cue takes no count. Put commas between orders.",
+    }
     ["wait", ..] => :wait(parse_count(words[1..]))
     ["drop"] => :drop
     ["to", name] =>
@@ -113,4 +118,8 @@ pub const help = """
   drop                  fall until it docks or lands, in 1s, with a BANG
   wait [N]              do nothing for N seconds
   stop                  forget all orders, as in: stop, raise 2
+
+  A cue holds back the orders behind it, and takes no time once it's met.
+  wait rider            until a sleeper is on your girder
+  wait clear            until nobody is
   """

@@ -1,6 +1,6 @@
 test "every order can be typed, in any case and spacing" {
   line = "STOP,swing left, swing  right 99 ,extend 2,retract,raise 3,lower,turn left,turn right 2,"
-    + "to G3,level 7,wait 5,drop"
+    + "to G3,level 7,wait 5,drop,Wait Rider,wait  clear"
   orders: List<Order> = [
     :repeat(:swing_left, 1),
     :repeat(:swing_right, 99),
@@ -14,6 +14,8 @@ test "every order can be typed, in any case and spacing" {
     :hoist_to(7),
     :wait(5),
     :drop,
+    :wait_for(:rider),
+    :wait_for(:clear),
   ]
   expect parse(line) == :drive(Plan { stops_first: true, orders })
 }
@@ -26,6 +28,8 @@ test "a line with any bad part is refused" {
     "wait 100",
     "wait 99999999999999999999",
     "raise 1 lower 1",
+    "wait rider 2",
+    "wait clear 1",
     "level 8",
     "to x1",
     "drop,",

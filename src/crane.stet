@@ -12,7 +12,16 @@ pub type Count = Int where 1 <= it <= max_count
 
 pub type Move = swing_left | swing_right | extend | retract | raise | lower | turn_left | turn_right
 
-pub type Order = repeat(Move, Count) | wait(Count) | hook_to(Square) | hoist_to(Level) | drop
+// What a crane can wait for: a sleeper on its girder, or nobody on it.
+pub type Cue = rider | clear
+
+pub type Order =
+  | repeat(Move, Count)
+  | wait(Count)
+  | wait_for(Cue)
+  | hook_to(Square)
+  | hoist_to(Level)
+  | drop
 
 pub type Crane {
   pub readonly mast: Square,
@@ -87,8 +96,24 @@ pub fn Crane.work(edit self, edit site: Site) -> Report? {
   }
 
   if @orders.is_empty() { return none }
-  @skip_reached_goals(site.girders[@load])
+
+  // Cues are looked at only here, at the start of the crane's turn.
+  while @orders.first() is some(first) and @is_met(first, site) { _ = @orders.remove(0) }
   order = @orders.first() else return :finished
+  if order is :wait_for(_) { none } else { @advance(edit site) }
+}
+
+fn Crane.is_met(self, order: Order, site: Site) -> Bool {
+  match order {
+    :wait_for(:rider) => site.has_rider(@load)
+    :wait_for(:clear) => not site.has_rider(@load)
+    else => is_reached(order, site.girders[@load])
+  }
+}
+
+// Spends one tick on the first order.
+fn Crane.advance(edit self, edit site: Site) -> Report? {
+  order = @orders[0]
   if order is :drop { return @drop(edit site) }
 
   if @next_motion(order, site.girders[@load]) is some(motion) {
@@ -141,7 +166,7 @@ fn Crane.next_motion(self, order: Order, load: Girder) -> Motion? {
     :hook_to(square) => :slide_to(jib.toward(@mast, hook, square))
     :hoist_to(level) => if level > load.level { :up } else { :down }
     :drop => :down
-    :wait(_) => none
+    :wait(_) | :wait_for(_) => none
   }
 }
 
@@ -152,13 +177,14 @@ fn Crane.count_off(edit self) {
     :repeat(_, 1) | :wait(1) | :drop => _ = @orders.remove(0)
     :repeat(move, count) => @orders[0] = :repeat(move, count - 1)
     :wait(count) => @orders[0] = :wait(count - 1)
-    :hook_to(_) | :hoist_to(_) => {}
+    :wait_for(_) | :hook_to(_) | :hoist_to(_) => {}
   }
 }
 
 fn Crane.skip_reached_goals(edit self, load: Girder) {
-  while @orders.first() is some(order)
-      and (order == :hook_to(load.middle) or order == :hoist_to(load.level)) {
-    _ = @orders.remove(0)
-  }
+  while @orders.first() is some(order) and is_reached(order, load) { _ = @orders.remove(0) }
+}
+
+fn is_reached(order: Order, load: Girder) -> Bool {
+  order == :hook_to(load.middle) or order == :hoist_to(load.level)
 }

@@ -63,3 +63,19 @@ test "a drop takes one tick, and lands where it docks or on what's beneath" {
 test "a load that can't fall makes no noise" {
   expect carry_out([:drop], [girder_at("f4", 4, :north)]).0 == :stopped(:girder(1))
 }
+
+test "a cue that's met takes no time, but is looked at only as a turn starts" {
+  (clear, raise) = (Order.wait_for(:clear), Order.repeat(:raise, 1))
+  expect carry_out([clear, raise]).1 == 3
+  expect carry_out([:hoist_to(5), clear, :hook_to(at("f4")), clear, raise]).1 == 3
+  expect carry_out([raise, clear, raise]).1 == 6
+  expect carry_out([raise, clear]).1 == 4
+}
+
+test "a cue counts toward the 32 orders, and is forgotten with the rest" {
+  expect carry_out([:repeat(:extend, 9), :wait_for(:rider)]).0 == :stopped(:limit)
+
+  var crane = Crane(at("f7"), 0)
+  crane.add_orders(List.filled(32, Order.wait_for(:rider)))
+  expect crane.add_orders([:wait_for(:clear)]) fails :too_many
+}

@@ -1,5 +1,5 @@
 import random
-import ./crane { Move, Order }
+import ./crane { Cue, Move, Order }
 import ./girder { Girder }
 import ./layout { Cab }
 import ./space { Heading, Level, Square }
@@ -14,8 +14,24 @@ pub fn load_at(middle: Str, level: Level, facing: Heading) -> Girder {
   Girder { middle: at(middle), level, facing, is_load: true }
 }
 
-// A docking or a nudge, so that sleepers often get aboard and then have something happen to them.
+// Some moves, now and then with a cue or two among them.
 pub fn random_orders(cab: Cab, edit rng: random.Rng) -> List<Order> {
+  var orders = random_moves(cab, edit rng)
+  if rng.below(3) != 0 { return orders }
+  if rng.below(2) == 0 {
+    return orders + [:wait_for(:rider)] + random_moves(cab, edit rng)
+  }
+
+  cues = [Cue.rider, :clear]
+  for _ in 0..=rng.below(2) {
+    orders.insert(rng.below(orders.size + 1), :wait_for(cues[rng.below(cues.size)]))
+  }
+
+  orders
+}
+
+// A docking or a nudge, so that sleepers often get aboard and then have something happen to them.
+fn random_moves(cab: Cab, edit rng: random.Rng) -> List<Order> {
   docks: List<(Str, Level)> = match cab {
     :a => [("g3", 3), ("d7", 4)]
     :b => [("g3", 3), ("q3", 5), ("n11", 2)]

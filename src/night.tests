@@ -48,6 +48,16 @@ test "a turntable gets a sleeper from the south-west to bed" {
   expect fate_from(:south_west, [(:a, orders)]) == :in_bed
 }
 
+test "a lift that waits for its rider starts in the second after they board" {
+  var night = Night([Arrival { due: 15, door: :north_east }])
+  night.add_orders(:c, [:hook_to(at("q3")), :wait_for(:rider), :repeat(:lower, 2)])
+  while not night.tick().has(:boards(0, :c)) { expect night.site.girders[2].level == 5 }
+  for level in [5, 5, 4, 4, 4, 3] {
+    _ = night.tick()
+    expect night.site.girders[2].level == level
+  }
+}
+
 test "one hard landing stirs a sleeper, and a second wakes them" {
   once: List<Order> = [:hook_to(at("g3")), :wait(15), :drop]
   expect walk_from(:north_west, [(:a, once)]).has(:stirs(0))

@@ -2,7 +2,7 @@
 // shares only the types of orders and events with the real night, and has its own plan of the
 // building, its own numbers and its own cranes.
 import random
-import ./crane { Move, Order, Report }
+import ./crane { Cue, Move, Order, Report }
 import ./helpers { at, random_orders }
 import ./layout { Cab, Door }
 import ./model { Cube, Model, Nudge, Person }
@@ -91,8 +91,8 @@ fn Reach.toward(self, goal: Reach) -> Reach {
   if nearest <= ring.size / 2 { ring[1] } else { ring[ring.size - 1] }
 }
 
-// An order is broken into tasks as it's given. All but the last two kinds take one second.
-type Task = idle | move(Move) | drop | go_to(Square) | go_to_level(Int)
+// An order is broken into tasks as it's given. All but the last three kinds take one second.
+type Task = idle | move(Move) | drop | go_to(Square) | go_to_level(Int) | cue(Cue)
 
 fn tasks_for(order: Order) -> List<Task> {
   match order {
@@ -100,6 +100,7 @@ fn tasks_for(order: Order) -> List<Task> {
       List.filled_by(3 * count, i => if i % 3 == 2 { Task.move(move) } else { Task.idle })
     :repeat(move, count) => List.filled(count, Task.move(move))
     :wait(count) => List.filled(count, Task.idle)
+    :wait_for(cue) => [:cue(cue)]
     :hook_to(square) => [:go_to(square)]
     :hoist_to(level) => [:go_to_level(level)]
     :drop => [:drop]
@@ -124,6 +125,8 @@ pub fn ModelNight.new(take arrivals: List<Arrival>) -> ModelNight {
 pub fn ModelNight.is_over(self) -> Bool { @now == 360 or @fates.size == @arrivals.size }
 
 pub fn ModelNight.is_busy(self, cab: Cab) -> Bool { not @tasks[Int(cab)].is_empty() }
+
+pub fn ModelNight.is_at_cue(self, cab: Cab) -> Bool { @tasks[Int(cab)] is [:cue(_), ..] }
 
 pub fn ModelNight.tick(edit self) -> List<Event> {
   @now += 1
@@ -188,7 +191,7 @@ pub fn without_cause(report: Report) -> Report {
 }
 
 fn ModelNight.work(edit self, cab: Cab) {
-  @skip_met_goals(cab)
+  @skip(cab, @met_goals(cab) + @met_cues(cab))
   is_drop = @tasks[Int(cab)].first() == :drop
   if @is_busy(cab) and @take_nudge(cab) is some(nudge) and not @cubes.nudge(Int(cab), nudge) {
     @tasks[Int(cab)].clear()
@@ -196,18 +199,29 @@ fn ModelNight.work(edit self, cab: Cab) {
   } else if is_drop {
     @land(cab)
   } else {
-    @skip_met_goals(cab)
+    @skip(cab, @met_goals(cab))
     if not @is_busy(cab) { @news.push(:reports(cab, :finished)) }
   }
 }
 
-fn ModelNight.skip_met_goals(edit self, cab: Cab) {
-  met = [Task.go_to(square_of(@hook(cab))), :go_to_level(@hook(cab).z)]
+fn ModelNight.has_rider(self, cab: Cab) -> Bool {
+  @cubes.people.any(person => @cubes.beams[Int(cab)].has(person.feet))
+}
+
+fn ModelNight.met_goals(self, cab: Cab) -> List<Task> {
+  [:go_to(square_of(@hook(cab))), :go_to_level(@hook(cab).z)]
+}
+
+fn ModelNight.met_cues(self, cab: Cab) -> List<Task> {
+  [:cue(if @has_rider(cab) { :rider } else { :clear })]
+}
+
+fn ModelNight.skip(edit self, cab: Cab, met: [Task]) {
   while @is_busy(cab) and met.has(@tasks[Int(cab)][0]) { _ = @tasks[Int(cab)].remove(0) }
 }
 
-// Uses up one second of a crane's tasks, and returns how its load is to move. A goal stays on the
-// list until it's met.
+// Uses up one second of a crane's tasks, and returns how its load is to move. A goal or a cue stays
+// on the list until it's met.
 fn ModelNight.take_nudge(edit self, cab: Cab) -> Nudge? {
   hook = @hook(cab)
   from = Reach.of(cab, square_of(hook))
@@ -216,9 +230,9 @@ fn ModelNight.take_nudge(edit self, cab: Cab) -> Nudge? {
     tasks = tasks_for(:repeat(if z > hook.z { :raise } else { :lower }, 1)) + tasks
   }
 
-  task = if tasks[0] is :go_to(_) { tasks[0] } else { tasks.remove(0) }
+  task = if tasks[0] is :go_to(_) | :cue(_) { tasks[0] } else { tasks.remove(0) }
   to = match task {
-    :idle | :go_to_level(_) => return none
+    :idle | :go_to_level(_) | :cue(_) => return none
     :move(:raise) => return Nudge { z: 1 }
     :move(:lower) | :drop => return Nudge { z: -1 }
     :move(:turn_right) => return Nudge { turn: 1 }
@@ -281,13 +295,14 @@ pub fn Pair.new(seed: Int) -> Pair {
 // board, and is then likely to be moved.
 fn ModelNight.patience(self, cab: Cab) -> Int {
   if @is_busy(cab) { return 60 }
-  has_rider = @cubes.people.any(person => @cubes.beams[Int(cab)].has(person.feet))
-  if @is_docked(cab) and not has_rider { 60 } else { 6 }
+  if @is_docked(cab) and not @has_rider(cab) { 60 } else { 6 }
 }
 
 fn Pair.give_orders(edit self) {
   for cab in Cab.all {
-    if @rng.below(60) == 0 {
+    // A wait that may never end is soon given up, or the cranes would seldom move.
+    is_stuck = @expected.is_at_cue(cab) and not @expected.is_docked(cab)
+    if @rng.below(if is_stuck { 6 } else { 60 }) == 0 {
       @real.stop(cab)
       @expected.tasks[Int(cab)].clear()
     }
@@ -324,7 +339,13 @@ test "a whole night agrees with the model" (seed: Int) {
 // Names what was hard about a second, given the night as it was before it.
 fn hard_cases(before: Night, after: Night, events: [Event]) -> List<Text> {
   moved = [0, 1, 2].filter(i => before.site.girders[i] != after.site.girders[i])
+  released = moved.filter_map(i => before.cranes[i].orders.first())
+  held = [0, 1, 2]
+    .filter(i => before.cranes[i] == after.cranes[i])
+    .filter_map(i => before.cranes[i].orders.first())
   cases: List<(Text, Bool)> = [
+    ("a rider sets a crane going", released.has(:wait_for(:rider))),
+    ("a rider holds a crane back", held.has(:wait_for(:clear))),
     ("three cranes move", moved.size == 3),
     ("a rider is carried", before.site.sleepers.any(one => moved.has(one.footing.girder))),
     (
@@ -352,7 +373,7 @@ fn hard_cases(before: Night, after: Night, events: [Event]) -> List<Text> {
 // If the random orders stopped getting anyone aboard, the test above would pass and show little.
 test "the random nights reach the hard cases" {
   var seen = Map<Text, Int>()
-  for seed in 0..20 {
+  for seed in 0..40 {
     var pair = Pair(seed)
     while not pair.real.is_over() {
       before = pair.real
@@ -361,5 +382,5 @@ test "the random nights reach the hard cases" {
     }
   }
 
-  expect seen.size == 13
+  expect seen.size == 15
 }

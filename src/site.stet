@@ -355,6 +355,10 @@ pub fn Site.move_load(edit self, load: Size, motion: Motion) -> Obstacle? {
   none
 }
 
+pub fn Site.has_rider(self, index: Size) -> Bool {
+  @sleepers.any(sleeper => sleeper.footing.girder == index)
+}
+
 // Whether an end of the girder meets another girder or a bed, so that a sleeper could get across.
 pub fn Site.is_docked(self, index: Size) -> Bool {
   girder = @girders[index]
