@@ -42,12 +42,15 @@ pub fn parse(line: [u8]) -> Command fails Refusal {
     [] | ["look"] => :look
     ["help" | "?"] => :help
     ["watch"] => :watch
-    ["crane", letter] =>
-      :enter(Cab.from_name(letter) else fail Refusal { reason: "The cranes are A, B and C." })
+    ["crane", letter] => :enter(parse_cab(letter))
     ["leave"] => :climb_down
     ["quit"] => :quit
     else => :drive(parse_plan(text.lower_ascii()))
   }
+}
+
+fn parse_cab(letter: Str) -> Cab fails Refusal {
+  Cab.from_name(letter) else fail Refusal { reason: "The cranes are A, B and C." }
 }
 
 fn parse_plan(text: Str) -> Plan fails Refusal {
@@ -77,7 +80,9 @@ fn parse_order(text: Str) -> Order fails Refusal {
     ["lower", ..] => :repeat(:lower, parse_count(words[1..]))
     ["wait", "rider"] => :wait_for(:rider)
     ["wait", "clear"] => :wait_for(:clear)
-    ["wait", "rider" | "clear", ..] => fail Refusal {
+    ["wait", "crane", letter] => :wait_for(:crane(parse_cab(letter)))
+    ["wait", "crane"] => fail Refusal { reason: "Say which crane, as in: wait crane b" }
+    ["wait", "rider" | "clear" | "crane", ..] => fail Refusal {
       reason: "A cue takes no count. Put commas between orders.",
     }
     ["wait", ..] => :wait(parse_count(words[1..]))
@@ -122,4 +127,5 @@ pub const help = """
   A cue holds back the orders behind it, and takes no time once it's met.
   wait rider            until a sleeper is on your girder
   wait clear            until nobody is
+  wait crane A|B|C      until that crane has no orders left, but not in a circle
   """

@@ -1,6 +1,6 @@
 test "every order can be typed, in any case and spacing" {
   line = "STOP,swing left, swing  right 99 ,extend 2,retract,raise 3,lower,turn left,turn right 2,"
-    + "to G3,level 7,wait 5,drop,Wait Rider,wait  clear"
+    + "to G3,level 7,wait 5,drop,Wait Rider,wait  clear,wait crane B"
   orders: List<Order> = [
     :repeat(:swing_left, 1),
     :repeat(:swing_right, 99),
@@ -16,6 +16,7 @@ test "every order can be typed, in any case and spacing" {
     :drop,
     :wait_for(:rider),
     :wait_for(:clear),
+    :wait_for(:crane(:b)),
   ]
   expect parse(line) == :drive(Plan { stops_first: true, orders })
 }
@@ -30,6 +31,9 @@ test "a line with any bad part is refused" {
     "raise 1 lower 1",
     "wait rider 2",
     "wait clear 1",
+    "wait crane",
+    "wait crane d",
+    "wait crane b 2",
     "level 8",
     "to x1",
     "drop,",

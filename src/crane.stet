@@ -1,6 +1,7 @@
 // A crane works through its orders by itself, a tick at a time.
 import ./girder { Girder, Motion }
 import ./jib
+import ./layout { Cab }
 import ./site { Noise, Obstacle, Site, Sleeper }
 import ./space { Level, Square }
 
@@ -12,8 +13,9 @@ pub type Count = Int where 1 <= it <= max_count
 
 pub type Move = swing_left | swing_right | extend | retract | raise | lower | turn_left | turn_right
 
-// What a crane can wait for: a sleeper on its girder, or nobody on it.
-pub type Cue = rider | clear
+// What a crane can wait for: a sleeper on its girder, nobody on it, or another crane with no
+// orders.
+pub type Cue = rider | clear | crane(Cab)
 
 pub type Order =
   | repeat(Move, Count)
@@ -32,7 +34,7 @@ pub type Crane {
 
 pub fn Crane.new(mast: Square, load: Size) -> Crane { Crane { mast, load } }
 
-pub type BadOrder = too_many | out_of_reach(Square)
+pub type BadOrder = too_many | out_of_reach(Square) | circle
 
 // Adds to the orders that the crane already has.
 pub fn Crane.add_orders(edit self, orders: [Order]) fails BadOrder {
@@ -63,7 +65,8 @@ pub fn Crane.stop(edit self) {
 // What a crane has to report after a tick. When it's stopped, it forgets the rest of its orders.
 pub type Report = finished | stopped(Obstacle) | landed_hard(Noise)
 
-pub fn Crane.work(edit self, edit site: Site) -> Report? {
+// `idle` says, for each cab, whether its crane has no orders.
+pub fn Crane.work(edit self, edit site: Site, idle: [Bool]) -> Report? {
   // A crane never gains or loses a sleeper, and moves no girder but its own.
   claim site.sleepers.size == (old site).sleepers.size
     and site.girders.size == (old site).girders.size
@@ -98,15 +101,16 @@ pub fn Crane.work(edit self, edit site: Site) -> Report? {
   if @orders.is_empty() { return none }
 
   // Cues are looked at only here, at the start of the crane's turn.
-  while @orders.first() is some(first) and @is_met(first, site) { _ = @orders.remove(0) }
+  while @orders.first() is some(first) and @is_met(first, site, idle) { _ = @orders.remove(0) }
   order = @orders.first() else return :finished
   if order is :wait_for(_) { none } else { @advance(edit site) }
 }
 
-fn Crane.is_met(self, order: Order, site: Site) -> Bool {
+fn Crane.is_met(self, order: Order, site: Site, idle: [Bool]) -> Bool {
   match order {
     :wait_for(:rider) => site.has_rider(@load)
     :wait_for(:clear) => not site.has_rider(@load)
+    :wait_for(:crane(cab)) => idle[Int(cab)]
     else => is_reached(order, site.girders[@load])
   }
 }

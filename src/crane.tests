@@ -8,7 +8,7 @@ fn carry_out(orders: [Order], others: [Girder] = []) -> (Report, Int, Girder) {
   var site = Site(girders, []), crane = Crane(at("f7"), 0)
   crane.add_orders(orders)
   for ticks in 1..1000 {
-    report = crane.work(edit site) else continue
+    report = crane.work(edit site, [false, true, true]) else continue
     expect crane.orders.is_empty()
     return (report, ticks, site.girders[0])
   }

@@ -48,7 +48,7 @@ test "the forecast comes true, and everyone who came is counted once" (seed: Int
     if rng.below(5) == 0 {
       cab = Cab.all[rng.below(3)]
       if tonight.cranes[Int(cab)].orders.is_empty() {
-        tonight.add_orders(cab, random_orders(cab, edit rng))
+        tonight.add_orders(cab, random_orders(cab, edit rng)) catch :circle {}
       }
     }
 

@@ -38,7 +38,9 @@ test "with three players at work, everyone hears each fate once" (seed: u32, gap
     cab = Cab.all[rng.below(3)]
     if rng.below(8) == 0 {
       plan = Plan { stops_first: true, orders: random_orders(cab, edit rng) }
-      game.run(edit tx, cab.name, :drive(plan))
+      game.run(edit tx, cab.name, :drive(plan)) catch refusal {
+        expect refusal.reason == "That would leave cranes waiting in a circle."
+      }
     }
 
     game.tick(edit tx)

@@ -22,7 +22,7 @@ pub fn random_orders(cab: Cab, edit rng: random.Rng) -> List<Order> {
     return orders + [:wait_for(:rider)] + random_moves(cab, edit rng)
   }
 
-  cues = [Cue.rider, :clear]
+  cues = [Cue.rider, :clear, :crane(:a), :crane(:b), :crane(:c)]
   for _ in 0..=rng.below(2) {
     orders.insert(rng.below(orders.size + 1), :wait_for(cues[rng.below(cues.size)]))
   }

@@ -1,7 +1,8 @@
 // One night on the site. Nothing here is left to chance once the night has begun, so ticking a copy
 // shows the future.
+import arrays
 import random
-import ./crane { Crane, Order, Report }
+import ./crane { BadOrder, Crane, Order, Report }
 import ./layout { Cab, Door }
 import ./site { Noise, Site, Sleeper }
 import ./space { Square }
@@ -80,7 +81,23 @@ pub spec fn Night.is_same_but_for_cranes(self, other: Night) -> Bool {
 }
 
 pub fn Night.add_orders(edit self, cab: Cab, orders: [Order]) {
+  if @would_close_circle(cab, orders) { fail BadOrder.circle }
   @cranes[Int(cab)].add_orders(orders)
+}
+
+pub fn Night.would_close_circle(self, cab: Cab, orders: [Order]) -> Bool {
+  Cab.all.any(other => orders.has(:wait_for(:crane(other))) and @leads_to(other, cab))
+}
+
+// With three cranes, a chain of waits passes through one other at most.
+fn Night.leads_to(self, from: Cab, to: Cab) -> Bool {
+  from == to
+    or @waits_for(from, to)
+    or Cab.all.any(other => @waits_for(from, other) and @waits_for(other, to))
+}
+
+fn Night.waits_for(self, cab: Cab, other: Cab) -> Bool {
+  @cranes[Int(cab)].orders.has(:wait_for(:crane(other)))
 }
 
 pub fn Night.stop(edit self, cab: Cab) { @cranes[Int(cab)].stop() }
@@ -135,7 +152,8 @@ fn Night.work(edit self, cab: Cab, edit events: List<Event>) {
     Crane.work returned some(:landed_hard(noise)) and Night.disturb_everyone never called
   }
 
-  report = @cranes[Int(cab)].work(edit @site) else return
+  idle = arrays.map(Cab.all, other => @cranes[Int(other)].orders.is_empty())
+  report = @cranes[Int(cab)].work(edit @site, idle) else return
   events.push(:reports(cab, report))
   if report is :landed_hard(noise) { @disturb_everyone(noise, edit events) }
 }

@@ -58,6 +58,49 @@ test "a lift that waits for its rider starts in the second after they board" {
   }
 }
 
+test "a crane waits until the other has no orders, however they end" {
+  (orders, is_called_off) = each(
+    ([Order.wait(2), :wait(1)], false),
+    ([Order.wait(2), :drop], false),
+    ([Order.wait(2), :repeat(:retract, 9)], false),
+    ([Order.wait(2), :wait_for(:rider)], true),
+  )
+  var night = Night(schedule(1, 48))
+  night.add_orders(:b, orders)
+  for cab in [Cab.a, :c] {
+    night.add_orders(cab, [:wait_for(:crane(:b)), :repeat(:turn_left, 1)])
+  }
+
+  for _ in 0..2 { expect night.tick() == [] }
+  if is_called_off { night.stop(:b) }
+
+  // C's turn comes after B's, and A's before it.
+  (third, fourth) = (night.tick(), night.tick())
+  expect third.has(:reports(:c, :finished))
+  expect (if is_called_off { third } else { fourth }).has(:reports(:a, :finished))
+}
+
+test "of all the ways that cranes can wait for each other, just the circles are refused" {
+  var accepted = 0
+  for waits in 0..1 << 9 {
+    var night = Night([])
+    {
+      for cab in Cab.all {
+        others = Cab.all.filter(other => (waits >> (3 * Int(cab) + Int(other))) % 2 == 1)
+        night.add_orders(cab, others.map(other => Order.wait_for(:crane(other))))
+      }
+    } catch :circle {
+      continue
+    }
+
+    accepted += 1
+    for _ in 0..3 { _ = night.tick() }
+    expect night.cranes.all(crane => crane.orders.is_empty())
+  }
+
+  expect accepted == 25  // the number of acyclic graphs on three nodes
+}
+
 test "one hard landing stirs a sleeper, and a second wakes them" {
   once: List<Order> = [:hook_to(at("g3")), :wait(15), :drop]
   expect walk_from(:north_west, [(:a, once)]).has(:stirs(0))

@@ -213,7 +213,18 @@ fn ModelNight.met_goals(self, cab: Cab) -> List<Task> {
 }
 
 fn ModelNight.met_cues(self, cab: Cab) -> List<Task> {
-  [:cue(if @has_rider(cab) { :rider } else { :clear })]
+  done = Cab.all.filter(other => not @is_busy(other))
+  done.map(other => Task.cue(:crane(other))) + [:cue(if @has_rider(cab) { :rider } else { :clear })]
+}
+
+// Sets aside each crane that waits for none of the rest. Any that are left could never end.
+fn has_circle(tasks: [List<Task>]) -> Bool {
+  var left: List<Cab> = [:a, :b, :c]
+  for _ in tasks {
+    left = left.filter(cab => left.any(other => tasks[Int(cab)].has(:cue(:crane(other)))))
+  }
+
+  not left.is_empty()
 }
 
 fn ModelNight.skip(edit self, cab: Cab, met: [Task]) {
@@ -309,8 +320,15 @@ fn Pair.give_orders(edit self) {
 
     if @rng.below(@expected.patience(cab)) != 0 { continue }
     orders = random_orders(cab, edit @rng)
+    var tasks = @expected.tasks
+    tasks[Int(cab)].extend(orders.flat_map(order => tasks_for(order)))
+    if has_circle(tasks) {
+      expect @real.add_orders(cab, orders) fails :circle
+      continue
+    }
+
     @real.add_orders(cab, orders) catch :too_many { continue }
-    @expected.tasks[Int(cab)].extend(orders.flat_map(order => tasks_for(order)))
+    @expected.tasks = tasks
   }
 }
 
@@ -346,6 +364,8 @@ fn hard_cases(before: Night, after: Night, events: [Event]) -> List<Text> {
   cases: List<(Text, Bool)> = [
     ("a rider sets a crane going", released.has(:wait_for(:rider))),
     ("a rider holds a crane back", held.has(:wait_for(:clear))),
+    ("one crane sets another going", released.any(order => order is :wait_for(:crane(_)))),
+    ("two cranes wait for others", held.count(order => order is :wait_for(:crane(_))) == 2),
     ("three cranes move", moved.size == 3),
     ("a rider is carried", before.site.sleepers.any(one => moved.has(one.footing.girder))),
     (
@@ -382,5 +402,5 @@ test "the random nights reach the hard cases" {
     }
   }
 
-  expect seen.size == 15
+  expect seen.size == 17
 }

@@ -68,6 +68,7 @@ pub fn bad_order(bad: BadOrder) -> Text {
   match bad {
     :too_many => "A crane holds {crane.max_orders} orders at most."
     :out_of_reach(square) => "Your hook can't get to {square.name()}. It reaches {jib.min_reach} to {jib.max_reach} squares from the mast."
+    :circle => "That would leave cranes waiting in a circle."
   }
 }
 
