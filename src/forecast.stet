@@ -24,12 +24,14 @@ pub data Walk {
 pub data Lift { ticks: Int, report: Report, load: Girder }
 
 pub data Forecast {
-  walks: List<Walk>,      // for everyone who's out and the next to come, soonest to end first
-  lifts: Map<Cab, Lift>,  // for the cranes that will run out of orders tonight
+  walks: List<Walk> = [],  // for everyone who's out and the next to come, soonest to end first
+  lifts: Map<Cab, Lift> = Map(),  // for the cranes that will run out of orders tonight
+  left_waiting: Map<Cab, Girder> = Map(),  // the loads of those that will end the night at a cue
+  bangs: Map<Cab, Int> = Map(),  // the ticks until a crane first lands a drop with orders behind it
 }
 
 pub fn of(present: Night) -> Forecast {
-  var future = present, forecast = Forecast { walks: [], lifts: Map() }
+  var future = present, forecast = Forecast {}
   var footsteps = List.filled(present.arrivals.size, List<Footstep>())
   var doors = Map<Size, Door>(), boardings = Map<Size, Boarding>()
   while not future.is_over() {
@@ -54,6 +56,7 @@ pub fn of(present: Night) -> Forecast {
             report,
             load: future.site.girders[Int(cab)],
           }
+        :reports(cab, :landed_hard(_)) if not forecast.bangs.has(cab) => forecast.bangs[cab] = ticks
         else => {}
       }
     }
@@ -62,6 +65,12 @@ pub fn of(present: Night) -> Forecast {
     for sleeper in future.site.sleepers {
       square = future.site.square(sleeper.footing)
       footsteps[sleeper.id].push(Footstep { square, heading: sleeper.heading })
+    }
+  }
+
+  for cab in Cab.all {
+    if future.cranes[Int(cab)].orders is [:wait_for(_), ..] {
+      forecast.left_waiting[cab] = future.site.girders[Int(cab)]
     }
   }
 

@@ -101,6 +101,11 @@ data Second {
   people: List<Person>,
   loads: List<List<Cube>>,
   idle: List<Cab>,
+  at_cue: List<Cab>,
+}
+
+fn Second.has_bang_from(self, cab: Cab) -> Bool {
+  @events.any(event => event is :reports(who, :landed_hard(_)) and who == cab)
 }
 
 fn play_out(take future: ModelNight) -> List<Second> {
@@ -113,6 +118,7 @@ fn play_out(take future: ModelNight) -> List<Second> {
       people: future.cubes.people,
       loads: future.cubes.beams[..3],
       idle: Cab.all.filter(cab => not future.is_busy(cab)),
+      at_cue: Cab.all.filter(cab => future.is_at_cue(cab)),
     })
   }
 
@@ -156,6 +162,13 @@ fn check_forecast(pair: Pair) {
     } else {
       expect not forecast.lifts.has(cab)
     }
+
+    last = seconds[seconds.size - 1]
+    expect forecast.left_waiting.get(cab).map(load => model.cubes_of(load))
+      == if last.at_cue.has(cab) { last.loads[Int(cab)] } else { none }
+
+    bang = seconds.find_where(one => not one.idle.has(cab) and one.has_bang_from(cab))
+    expect forecast.bangs.get(cab) == bang.map(index => index + 1)
   }
 }
 

@@ -5,8 +5,18 @@ import server/scenarios { checkpoint, close, send_sigterm, wait, write_bytes, wr
 
 type LineSize = Int where 0 <= it <= 400
 
+const mo_falls = "  Mo, due at a3 level 3 in 15s: FALLS off e3 in 30s"
+
 fn with_server(scenario: fn()) {
   scenarios.run(main, settings: ["--listen", "127.0.0.1:8090", "--seed", "1"], scenario)
+}
+
+// A game second is long here, so that several lines can be sent within it.
+const slow_tick = 10s
+
+fn with_slow_server(scenario: fn()) {
+  settings: List<Text> = ["--listen", "127.0.0.1:8090", "--seed", "1", "--tick", "{slow_tick}"]
+  scenarios.run(main, settings: settings, scenario)
 }
 
 // Sends text on the named connection, which stays open, and returns what arrives at once.
@@ -389,5 +399,33 @@ test "whatever a player last typed, news reaches them at once" (size: LineSize) 
     _ = send("ann", "crane a\n{start.pad_end(size)}\n")
     _ = send("bob", "say news\n")
     expect write_bytes("ann", "", 0s).bytes() == "<bob> news\n"
+  })
+}
+
+test "a reply says when cues will be met, or that one never will" with scenarios {
+  with_slow_server(() => {
+    clock_in(["ann"])
+    _ = send("ann", "crane a\n")
+    expect send("ann", "to g3, level 3, wait rider, wait clear, raise\n") == """
+      * ann: crane A will be at g3 level 4 east-west in 42s.
+        Mo, due at a3 level 3 in 15s: boards A in 30s, reaches the bed at l3 in 48s
+
+      """
+    expect send("ann", "stop, wait clear, raise\n")
+      == "* ann: crane A will be at f5 level 6 east-west in 3s.\n{mo_falls}\n"
+    expect send("ann", "stop, wait rider\n") == """
+      * ann: crane A will still be waiting at f5 level 5 east-west when the night ends.
+      {mo_falls}
+
+      """
+  })
+}
+
+test "a reply warns of a bang along the way" with scenarios {
+  with_slow_server(() => {
+    clock_in(["ann"])
+    _ = send("ann", "crane a\n")
+    expect send("ann", "drop, level 3\n")
+      == "* ann: crane A will be at f5 level 3 east-west in 7s, with a BANG in 1s.\n{mo_falls}\n"
   })
 }

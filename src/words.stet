@@ -74,7 +74,16 @@ pub fn bad_order(bad: BadOrder) -> Text {
 
 // What a crane is going to do, to follow its name.
 pub fn intention(tonight: Night, outlook: Forecast, cab: Cab) -> Text {
+  bang = outlook.bangs.get(cab).map(ticks => ", with a BANG in {ticks}s") else ""
+  end_of_orders(tonight, outlook, cab) + bang
+}
+
+fn end_of_orders(tonight: Night, outlook: Forecast, cab: Cab) -> Text {
   if outlook.lifts.get(cab) is some(planned) { return lift(planned) }
+  if outlook.left_waiting.get(cab) is some(load) {
+    return "will still be waiting at {position(load)} when the night ends"
+  }
+
   if not tonight.cranes[Int(cab)].orders.is_empty() {
     return "will be busy for the rest of the night"
   }

@@ -1,3 +1,4 @@
+import ./command
 import ./helpers { at, load_at }
 
 test "the busiest night has an initial for each sleeper" {
@@ -53,4 +54,28 @@ test "a stop names what's in the way" {
   )
   expect crane_report(:a, :stopped(cause), load_at("f4", 2, :north))
     == "Crane A stops short of {name}, at f4 level 2 north-south."
+}
+
+fn intention_after(line: Str) -> Text {
+  :drive(plan) = command.parse(line) else panic("those aren't orders")
+  var tonight = Night(night.schedule(1, 48))
+  tonight.add_orders(:a, plan.orders)
+  intention(tonight, forecast.of(tonight), :a)
+}
+
+// This night ends after 270 seconds.
+test intention_after {
+  "raise, wait rider, drop"                => "will still be waiting at f5 level 6 east-west when the night ends"
+  "wait 99, wait 99, wait 71, wait clear"  => "will be at f5 level 5 east-west in 270s"
+  "wait 99, wait 99, wait 72, wait clear"  => "will still be waiting at f5 level 5 east-west when the night ends"
+  "wait 99, wait 99, wait 73, wait clear"  => "will be busy for the rest of the night"
+  "drop"                                   => "will land hard at f5 level 1 east-west in 1s"
+  "drop, level 3"                          => "will be at f5 level 3 east-west in 7s, with a BANG in 1s"
+  "drop, raise, drop"                      => "will land hard at f5 level 1 east-west in 5s, with a BANG in 1s"
+  "wait, drop, raise, drop, wait"          => "will be at f5 level 1 east-west in 7s, with a BANG in 2s"
+  "drop, drop"                             => "will STOP short of its limit, at f5 level 1 east-west in 2s, with a BANG in 1s"
+  "level 1, drop, raise"                   => "will STOP short of its limit, at f5 level 1 east-west in 13s"
+  "drop, wait rider"                       => "will still be waiting at f5 level 1 east-west when the night ends, with a BANG in 1s"
+  "drop, wait 99, wait 99, wait 99"        => "will be busy for the rest of the night, with a BANG in 1s"
+  "wait 99, wait 99, wait 99, drop, raise" => "will be busy for the rest of the night"
 }
