@@ -21,8 +21,10 @@ pub fn draw(tonight: Night, outlook: Forecast, seats: Cabs, viewer: Str) -> Text
   for cab in Cab.all {
     operator = seats.operators.get(cab)?.name else "free cab"  // No name has a space.
     lines.push("Crane {cab.letter} ({operator}): {words.position(tonight.site.girders[Int(cab)])}")
-    if not tonight.cranes[Int(cab)].orders.is_empty() {
+    orders = tonight.cranes[Int(cab)].orders
+    if not orders.is_empty() {
       lines.push("  {words.intention(tonight, outlook, cab)}")
+      lines.push("  orders: {words.orders(orders)}")
     }
   }
 

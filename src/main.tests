@@ -285,6 +285,7 @@ test "a newcomer's board shows where the orders given so far will lead" with sce
     expect send("bob", "bob\n").ends_with("""
       Crane A (free cab): f5 level 5 east-west
         will land hard at g3 level 3 east-west in 4s
+        orders: to g3, drop
       Crane B (free cab): l5 level 5 east-west
       Crane C (free cab): r9 level 5 east-west
       Mo, due at a3 level 3 in 15s: boards A in 30s, reaches the bed at l3 in 48s
@@ -427,5 +428,43 @@ test "a reply warns of a bang along the way" with scenarios {
     _ = send("ann", "crane a\n")
     expect send("ann", "drop, level 3\n")
       == "* ann: crane A will be at f5 level 3 east-west in 7s, with a BANG in 1s.\n{mo_falls}\n"
+  })
+}
+
+const circle = "? That would leave cranes waiting in a circle.\n"
+
+// Seats a player in each cab, under its letter, and has them give these orders.
+fn fill_cabs(lines: [(Str, Str)]) {
+  names: List<Text> = ["a", "b", "c"]
+  clock_in(names)
+  for name in names { _ = send(name, "crane {name}\n") }
+  for (name, line) in lines { expect send(name, "{line}\n").contains("* {name}: crane") }
+  for name in names { _ = receive(name) }
+}
+
+test "a line that would close a circle is refused whole" with scenarios {
+  with_slow_server(() => {
+    fill_cabs([("c", "wait 5"), ("b", "wait crane c"), ("a", "raise, wait crane b")])
+    board = send("c", "look\n")
+    expect board.contains("in 5s\n  orders: wait 5\nMo,")
+    expect send("c", "raise, wait crane a\n") == circle
+    expect send("c", "stop, wait crane c\n") == circle
+    expect send("b", "stop, wait crane a\n") == circle
+    expect send("c", "look\n") == board
+
+    _ = send("b", "stop\n")
+    expect send("c", "raise, wait crane a\n").contains("* c: crane C will be at r9 level 6")
+  })
+}
+
+test "of three operators who make a circle at once, one is refused" with scenarios {
+  with_slow_server(() => {
+    fill_cabs([])
+    waits: List<(Text, Text)> = [("a", "b"), ("b", "c"), ("c", "a")]
+    replies = simulate(only: [], () => {
+      tasks.map(waits, ((name, other)) => send(name, "wait crane {other}\n"))
+    })
+
+    expect replies.count(reply => reply.contains(circle)) == 1
   })
 }

@@ -1,5 +1,5 @@
 // Puts events and forecasts into words. A tick is called a second.
-import ./crane { BadOrder, Report }
+import ./crane { BadOrder, Count, Order, Report }
 import ./forecast { Forecast, Lift, Walk }
 import ./girder { Girder }
 import ./jib
@@ -62,6 +62,26 @@ fn obstacle(cause: Obstacle) -> Text {
 pub fn position(load: Girder) -> Text {
   axis = if load.facing.is_east_west() { "east-west" } else { "north-south" }
   "{load.middle.name()} level {load.level} {axis}"
+}
+
+// Orders as they could be typed.
+pub fn orders(queue: [Order]) -> Text { queue.map(queued => order(queued)).join(", ") }
+
+fn order(queued: Order) -> Text {
+  match queued {
+    :repeat(move, count) => with_count(move.name.replace("_", " "), count)
+    :wait(count) => with_count("wait", count)
+    :wait_for(:rider) => "wait rider"
+    :wait_for(:clear) => "wait clear"
+    :wait_for(:crane(cab)) => "wait crane {cab.name}"
+    :hook_to(square) => "to {square.name()}"
+    :hoist_to(level) => "level {level}"
+    :drop => "drop"
+  }
+}
+
+fn with_count(verb: Str, count: Count) -> Text {
+  if count == 1 { verb } else { "{verb} {count}" }
 }
 
 pub fn bad_order(bad: BadOrder) -> Text {

@@ -1,5 +1,6 @@
 import ./command
 import ./helpers { at, load_at }
+import ./space { Square }
 
 test "the busiest night has an initial for each sleeper" {
   expect Set.of(sleeper_names.map(name => name[0])).size == sleeper_names.size
@@ -56,10 +57,28 @@ test "a stop names what's in the way" {
     == "Crane A stops short of {name}, at f4 level 2 north-south."
 }
 
-fn intention_after(line: Str) -> Text {
+fn parse_orders(line: Str) -> List<Order> {
   :drive(plan) = command.parse(line) else panic("those aren't orders")
+  plan.orders
+}
+
+test "orders are shown in lower case, without a count of 1" {
+  expect orders(parse_orders("Swing  LEFT 1,turn right 02,wait 1,level 1,to A1,wait crane B"))
+    == "swing left, turn right 2, wait, level 1, to a1, wait crane b"
+}
+
+test "any orders that are shown can be typed again" (first: Order, rest: List<Order>) {
+  queue = ([first] + rest).map(queued => {
+    :hook_to(square) = queued else return queued
+    Order.hook_to(Square { x: square.x.floor_mod(23), y: square.y.floor_mod(13) })
+  })
+
+  expect parse_orders(orders(queue)) == queue
+}
+
+fn intention_after(line: Str) -> Text {
   var tonight = Night(night.schedule(1, 48))
-  tonight.add_orders(:a, plan.orders)
+  tonight.add_orders(:a, parse_orders(line))
   intention(tonight, forecast.of(tonight), :a)
 }
 
