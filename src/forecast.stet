@@ -28,28 +28,47 @@ pub data Forecast {
   lifts: Map<Cab, Lift> = Map(),  // for the cranes that will run out of orders tonight
   left_waiting: Map<Cab, Girder> = Map(),  // the loads of those that will end the night at a cue
   bangs: Map<Cab, Int> = Map(),  // the ticks until a crane first lands a drop with orders behind it
+  // The walks of later sleepers who will board a crane's girder while it still has orders.
+  later_riders: Map<Cab, List<Walk>> = Map(),
+}
+
+// The walks that a crane's operator is shown, soonest to end first.
+pub fn Forecast.walks_for(self, cab: Cab) -> List<Walk> {
+  (@walks + (@later_riders.get(cab) else [])).sorted_by(walk => walk.ticks)
 }
 
 pub fn of(present: Night) -> Forecast {
   var future = present, forecast = Forecast {}
   var footsteps = List.filled(present.arrivals.size, List<Footstep>())
   var doors = Map<Size, Door>(), boardings = Map<Size, Boarding>()
+  var busy_rides = List.filled(present.arrivals.size, List<Cab>())
   while not future.is_over() {
     events = future.tick()
     ticks = future.now - present.now
     for event in events {
       match event {
         :arrives(id, door) => doors[id] = door
-        :boards(id, cab) if not boardings.has(id) => boardings[id] = Boarding { cab, ticks }
-        :leaves(id, fate, square) if id <= present.arrived => forecast.walks.push(Walk {
-          id,
-          door: doors.get(id),
-          footsteps: footsteps[id],
-          boarding: boardings.get(id),
-          ticks,
-          fate,
-          square,
-        })
+        :boards(id, cab) => {
+          if not boardings.has(id) { boardings[id] = Boarding { cab, ticks } }
+          if not future.cranes[Int(cab)].orders.is_empty() { busy_rides[id].push_unique(cab) }
+        }
+        :leaves(id, fate, square) if id <= present.arrived or not busy_rides[id].is_empty() => {
+          walk = Walk {
+            id,
+            door: doors.get(id),
+            footsteps: footsteps[id],
+            boarding: boardings.get(id),
+            ticks,
+            fate,
+            square,
+          }
+
+          if id <= present.arrived {
+            forecast.walks.push(walk)
+          } else {
+            for cab in busy_rides[id] { forecast.later_riders.get_or_insert(cab, []).push(walk) }
+          }
+        }
         :reports(cab, report)
           if future.cranes[Int(cab)].orders.is_empty() => forecast.lifts[cab] = Lift {
             ticks,

@@ -42,6 +42,17 @@ test "a girder that comes on the tick of the footstep is in time, and one tick l
   expect of(tonight).walks[0].fate == fate
 }
 
+// Otto, the third sleeper, boards in the 126th second. The hook gets there in the 9th.
+test "a later sleeper is listed for just the crane that they board, if it has orders then" {
+  (delay, is_listed) = each((18, false), (19, true))
+  var tonight = Night(night.schedule(1, 48))
+  tonight.add_orders(:c, [:hook_to(at("q3")), :wait(99), :wait(delay)])
+  forecast = of(tonight)
+  expect forecast.walks_for(:c).any(walk => walk.id == 2) == is_listed
+  expect forecast.walks.map(walk => walk.id) == [0]
+  expect forecast.walks_for(:b) == forecast.walks
+}
+
 test "the forecast comes true, and everyone who came is counted once" (seed: Int, gap: Gap) {
   var rng = random.new(seed), tonight = Night(night.schedule(seed, gap)), events = List<Event>()
   for _ in 0..rng.below(280) {
@@ -169,6 +180,14 @@ fn check_forecast(pair: Pair) {
 
     bang = seconds.find_where(one => not one.idle.has(cab) and one.has_bang_from(cab))
     expect forecast.bangs.get(cab) == bang.map(index => index + 1)
+
+    listed = List.filled_by(pair.real.arrivals.size, id => id).filter(id => {
+      ids.has(id) or seconds.any(one => not one.idle.has(cab) and one.events.has(:boards(id, cab)))
+    })
+
+    walks = forecast.walks_for(cab)
+    expect walks.sorted_by(walk => walk.id) == listed.filter_map(id => walk_in(seconds, id))
+    expect walks.map(walk => walk.ticks).is_sorted()
   }
 }
 

@@ -158,7 +158,7 @@ fn Game.drive(edit self, edit tx: Tx, name: Str, plan: Plan) fails Refusal {
     edit tx,
     "* {name}: crane {cab.letter} {words.intention(@night, outlook, cab)}.",
   )
-  for walk in outlook.walks { @crew.tell(edit tx, name, "  {words.walk(@night, walk)}") }
+  for walk in outlook.walks_for(cab) { @crew.tell(edit tx, name, "  {words.walk(@night, walk)}") }
 }
 
 // Time stands still while the cabs are empty, so that a newcomer can read and plan in peace.

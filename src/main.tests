@@ -468,3 +468,36 @@ test "of three operators who make a circle at once, one is refused" with scenari
     expect replies.count(reply => reply.contains(circle)) == 1
   })
 }
+
+const ottos_ride = """
+  crane C will be at q3 level 3 east-west in 132s.
+  {mo_falls}
+    Otto, due at w3 level 5 in 111s: boards C in 126s, reaches the bed at l3 in 144s
+
+  """
+
+test "a lift waits for a later sleeper, and takes him to bed" with scenarios {
+  with_slow_server(() => {
+    clock_in(["ann", "bob"])
+    _ = send("ann", "crane c\n")
+    expect send("ann", "to q3, wait rider, lower 2\n") == "* ann: {ottos_ride}"
+    expect not send("ann", "look\n").contains("Otto")
+
+    wait(slow_tick * 60)
+    expect seconds_to_dawn("ann") == 300
+    expect send("ann", "look\n")
+      .contains("\n  will be at q3 level 3 east-west in 72s\n  orders: wait rider, lower 2\n")
+
+    wait(slow_tick * 69)
+    expect seconds_to_dawn("ann") == 231
+    expect send("ann", "look\n").contains("\n  orders: lower\n")
+
+    // Neither the wait nor its end has restarted ann's 120 seconds.
+    expect send("bob", "crane c\n").ends_with("* bob takes crane C.\n")
+
+    wait(slow_tick * 14)
+    expect not receive("ann").contains("Otto curls up")
+    wait(slow_tick)
+    expect receive("ann") == "* Otto curls up in the bed at l3. Zzz.\n"
+  })
+}
