@@ -9,6 +9,7 @@ import ./forecast
 import ./layout { Cab }
 import ./map
 import ./night { Gap, Night }
+import ./reply
 import ./words
 
 const warning_ticks = 9
@@ -150,15 +151,17 @@ fn Game.climb_down(edit self, edit tx: Tx, name: Str) fails Refusal {
 fn Game.drive(edit self, edit tx: Tx, name: Str, plan: Plan) fails Refusal {
   cab = @cabs.take_controls(name, @ticks)
     else fail Refusal { reason: "Take a crane first, as in: crane a" }
-  if plan.stops_first { @night.stop(cab) }
-  @night.add_orders(cab, plan.orders) catch bad { fail Refusal { reason: words.bad_order(bad) } }
+  planned = with_plan(@night, cab, plan)
+  answer = reply.of(@night, planned, cab)
+  @night = planned
+  @crew.tell_everyone(edit tx, "* {name}: {answer.news}")
+  for walk in answer.walks { @crew.tell(edit tx, name, walk) }
+}
 
-  outlook = forecast.of(@night)
-  @crew.tell_everyone(
-    edit tx,
-    "* {name}: crane {cab.letter} {words.intention(@night, outlook, cab)}.",
-  )
-  for walk in outlook.walks_for(cab) { @crew.tell(edit tx, name, "  {words.walk(@night, walk)}") }
+fn with_plan(take tonight: Night, cab: Cab, plan: Plan) -> Night fails Refusal {
+  if plan.stops_first { tonight.stop(cab) }
+  tonight.add_orders(cab, plan.orders) catch bad { fail Refusal { reason: words.bad_order(bad) } }
+  tonight
 }
 
 // Time stands still while the cabs are empty, so that a newcomer can read and plan in peace.

@@ -501,3 +501,37 @@ test "a lift waits for a later sleeper, and takes him to bed" with scenarios {
     expect receive("ann") == "* Otto curls up in the bed at l3. Zzz.\n"
   })
 }
+
+const spoiled_move = """
+  crane B will STOP short of C's girder, at n7 level 5 east-west in 5s.
+  ! That changes crane C: it will STOP short of B's girder, at p8 level 5 east-west in 4s.
+
+  """
+
+test "everyone is told when a line spoils another crane's move, or mends it" with scenarios {
+  with_slow_server(() => {
+    fill_cabs([("c", "to q3")])
+    expect send("b", "to n11, level 2\n") == "* b: {spoiled_move}{mo_falls}\n"
+    expect receive("a") == "* b: {spoiled_move}" and receive("c") == "* b: {spoiled_move}"
+
+    mended = """
+      * b: crane B will be at n11 level 2 east-west in 27s.
+      ! That changes crane C: it will be at q3 level 5 east-west in 9s.
+
+      """
+    expect send("b", "stop, wait crane c, to n11, level 2\n") == "{mended}{mo_falls}\n"
+    expect receive("c") == mended
+  })
+}
+
+test "two cranes that wait for a third start in their own turns, with no warning" with scenarios {
+  with_slow_server(() => {
+    fill_cabs([("b", "raise")])
+    for name in ["a", "c"] { _ = send(name, "wait crane b, raise\n") }
+    expect receive("b") == """
+      * a: crane A will be at f5 level 6 east-west in 6s.
+      * c: crane C will be at r9 level 6 east-west in 5s.
+
+      """
+  })
+}

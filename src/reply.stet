@@ -1,0 +1,25 @@
+// What a line of orders is answered with.
+import ./forecast
+import ./layout { Cab }
+import ./night { Night }
+import ./words
+
+pub data Reply {
+  news: Text,  // for everyone: what this crane will do, and then what that changes for the others
+  walks: List<Text>,  // for whoever typed the line: what it does for the sleepers
+}
+
+// The two nights are the same but for this crane's orders.
+pub fn of(before: Night, after: Night, cab: Cab) -> Reply {
+  (expected, outlook) = (forecast.of(before), forecast.of(after))
+  var news = "crane {cab.letter} {words.intention(after, outlook, cab)}."
+  for other in Cab.all {
+    // It's the words that are compared, so that a warning never just repeats the old forecast.
+    intention = words.intention(after, outlook, other)
+    if other != cab and intention != words.intention(before, expected, other) {
+      news.add("\n! That changes crane {other.letter}: it {intention}.")
+    }
+  }
+
+  Reply { news, walks: outlook.walks_for(cab).map(walk => "  {words.walk(after, walk)}") }
+}
