@@ -8,7 +8,16 @@ const max_name_size = 16
 // Orders for a crane, which go after those that it has unless it `stops_first`.
 pub data Plan { stops_first: Bool, orders: List<Order> }
 
-pub type Command = help | look | watch | enter(Cab) | climb_down | drive(Plan) | say(Text) | quit
+pub type Command =
+  | help
+  | look
+  | watch
+  | enter(Cab)
+  | climb_down
+  | drive(Plan)
+  | trial(Cab, Plan)
+  | say(Text)
+  | quit
 
 // Why a line wasn't carried out, in words for the player who typed it.
 pub data Refusal { reason: Text }
@@ -45,8 +54,18 @@ pub fn parse(line: [u8]) -> Command fails Refusal {
     ["crane", letter] => :enter(parse_cab(letter))
     ["leave"] => :climb_down
     ["quit"] => :quit
+    ["try", ..] => parse_trial((rest else "").lower_ascii())
     else => :drive(parse_plan(text.lower_ascii()))
   }
+}
+
+fn parse_trial(text: Str) -> Command fails Refusal {
+  (letter, rest) = text.trim().cut(' ')
+  if Cab.from_name(letter) is some(cab) and rest is some(orders) {
+    return :trial(cab, parse_plan(orders))
+  }
+
+  fail Refusal { reason: "Name a crane and its orders, as in: try a to g3, level 3" }
 }
 
 fn parse_cab(letter: Str) -> Cab fails Refusal {
@@ -125,7 +144,17 @@ pub const help = """
   stop                  forget all orders, as in: stop, raise 2
 
   A cue holds back the orders behind it, and takes no time once it's met.
+  It's looked at as your crane's turn starts. Each second, they go from A to C.
   wait rider            until a sleeper is on your girder
   wait clear            until nobody is
   wait crane A|B|C      until that crane has no orders left, but not in a circle
+
+  try A|B|C ORDERS      see the reply that those orders would get, as in:
+                        try c to q3, wait rider, lower 2
+  A trial needs no cab and changes nothing, and only you see it.
+
+  A reply says how the orders will end, and warns of a BANG along the way. It
+  lists who's out, who's next, and who else will board while you have orders.
+  If your orders change another crane's forecast, a ! line tells everyone.
+  Look shows the orders that each crane has left.
   """

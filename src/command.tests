@@ -44,6 +44,17 @@ test "a line with any bad part is refused" {
   expect parse(line) fails Refusal { .. }
 }
 
+test "a trial takes a crane and a line of orders, in any case and spacing" {
+  expect parse(" TRY \t B  Stop , drop ") == :trial(:b, Plan { stops_first: true, orders: [:drop] })
+  expect parse("try c stop") == :trial(:c, Plan { stops_first: true, orders: [] })
+}
+
+test "a trial without a crane or without orders is refused with an example" {
+  expect parse(each("try", "try a", "try a  ", "try to g3", "try d raise")) fails Refusal {
+    reason: "Name a crane and its orders, as in: try a to g3, level 3",
+  }
+}
+
 test "a message may be in any language, but has to be UTF-8" {
   expect parse("say café\t晚安") == :say("café 晚安")
   expect parse(concat(["say caf", [u8(0xe9)]])) fails Refusal { .. }

@@ -115,6 +115,7 @@ pub fn Game.run(edit self, edit tx: Tx, name: Str, request: Command) fails Refus
     :enter(cab) => @enter_cab(edit tx, name, cab)
     :climb_down => @climb_down(edit tx, name)
     :drive(plan) => @drive(edit tx, name, plan)
+    :trial(cab, plan) => @try_out(edit tx, name, cab, plan)
     :say(message) => @crew.tell_everyone(edit tx, "<{name}> {message}")
     :quit => @crew.say_goodbye(edit tx, name)
   }
@@ -155,6 +156,12 @@ fn Game.drive(edit self, edit tx: Tx, name: Str, plan: Plan) fails Refusal {
   answer = reply.of(@night, planned, cab)
   @night = planned
   @crew.tell_everyone(edit tx, "* {name}: {answer.news}")
+  for walk in answer.walks { @crew.tell(edit tx, name, walk) }
+}
+
+fn Game.try_out(edit self, edit tx: Tx, name: Str, cab: Cab, plan: Plan) fails Refusal {
+  answer = reply.of(@night, with_plan(@night, cab, plan), cab)
+  @crew.tell(edit tx, name, "If so, {answer.news}")
   for walk in answer.walks { @crew.tell(edit tx, name, walk) }
 }
 

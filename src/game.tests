@@ -56,6 +56,46 @@ test "with three players at work, everyone hears each fate once" (seed: u32, gap
   }
 }
 
+// Returns all that the player is then sent, or why the line was refused.
+fn Game.answer_to(edit self, edit tx: Tx, name: Str, line: Str) -> Text {
+  @run(edit tx, name, command.parse(line)) catch refusal { return "? {refusal.reason}" }
+  @crew.take_outbox(name).text
+}
+
+// The orders may be another crane's, and so out of reach, or too many, or not orders at all.
+fn random_line(cab: Cab, edit rng: random.Rng) -> Text {
+  orders = words.orders(random_orders(if rng.below(8) == 0 { :b } else { cab }, edit rng))
+  match rng.below(10) {
+    0 => "stop"
+    1 => "{orders}, Go  home"
+    2 => orders + ", wait".repeat(29)
+    3..=6 => "stop, {orders}"
+    else => orders
+  }
+}
+
+test "a trial changes nothing, and is answered just as the orders then are" (seed: u32, gap: Gap) {
+  var game = Game { night: Night(night.schedule(seed, gap)), gap, seed }
+  var tx = Tx.for_test(), rng = random.new(seed)
+  names: List<Text> = ["a", "b", "c", "visitor"]
+  for name in names { game.join(edit tx, name) }
+  for cab in Cab.all { game.run(edit tx, cab.name, :enter(cab)) }
+
+  while game.night_number == 1 {
+    for name in names { _ = game.crew.take_outbox(name) }
+    cab = Cab.all[rng.below(3)]
+    line = random_line(cab, edit rng)
+    before = (game.night, game.cabs, game.ticks)
+    tried = game.answer_to(edit tx, names[rng.below(4)], "try {cab.name} {line}")
+    expect (game.night, game.cabs, game.ticks) == before
+    expect not names.any(name => game.crew.has_output(name))
+
+    given = game.answer_to(edit tx, cab.name, line)
+    expect tried == given.replace("* {cab.name}: crane", "If so, crane")
+    for _ in 0..rng.below(16) { game.tick(edit tx) }
+  }
+}
+
 test "a full site can all say their longest line at once, whatever its bytes, and drop nobody" {
   line = concat(["say ", List.filled(396, each(u8('z'), u8(0xff)))])
   var game = Game { night: Night([]), gap: 48, seed: 0 }, tx = Tx.for_test()

@@ -247,9 +247,10 @@ test "an operator is relieved 120 seconds after their last order, and no sooner"
     _ = send("ann", last_line)
     expect send("bob", "crane a\n").contains("? Someone else is working crane A.")
 
-    // A look, a word or a refused line isn't an order.
+    // A look, a word, a trial or a refused line isn't an order.
     wait_until_dawn_is_in(200)
     expect send("ann", "look\nsay hi\nto w1\n").contains("? Your hook can't get to w1.")
+    expect send("ann", "try a raise\n").contains("If so, crane A")
 
     wait_until_dawn_is_in(111)
     expect send("bob", "crane a\n") == "? Someone else is working crane A.\n"
@@ -449,6 +450,8 @@ test "a line that would close a circle is refused whole" with scenarios {
     expect board.contains("in 5s\n  orders: wait 5\nMo,")
     expect send("c", "raise, wait crane a\n") == circle
     expect send("c", "stop, wait crane c\n") == circle
+    expect send("c", "try c raise, wait crane a\n") == circle
+    expect send("a", "try c stop, wait crane c\n") == circle
     expect send("b", "stop, wait crane a\n") == circle
     expect send("c", "look\n") == board
 
@@ -533,5 +536,38 @@ test "two cranes that wait for a third start in their own turns, with no warning
       * c: crane C will be at r9 level 6 east-west in 5s.
 
       """
+  })
+}
+
+test "a newcomer can try a ride from no cab, unseen, while time stands still" with scenarios {
+  with_server(() => {
+    clock_in(["ann", "bob"])
+    board = send("ann", "look\n")
+    expect send("ann", "try c to q3, wait rider, lower 2\n") == "If so, {ottos_ride}"
+    wait(1m)
+    expect receive("bob") == ""
+    expect send("ann", "look\n") == board
+  })
+}
+
+test "only the player who tries a line sees its warning" with scenarios {
+  with_slow_server(() => {
+    fill_cabs([("c", "to q3")])
+    expect send("b", "try b to n11, level 2\n") == "If so, {spoiled_move}{mo_falls}\n"
+    expect receive("c") == ""
+  })
+}
+
+test "a bad cue or trial is refused, and changes nothing" with scenarios {
+  cues: List<Text> = ["wait rider 2", "wait crane", "wait crane d"]
+  with_slow_server(() => {
+    fill_cabs([("a", "wait 5")])
+    board = send("a", "look\n")
+    for line in cues + ["try", "try a", "try to g3", "try a quit", "try a to w1"] {
+      expect send("a", "{line}\n").lines() is [refusal] and refusal.starts_with("? ")
+    }
+
+    expect receive("b") == ""
+    expect send("a", "look\n") == board
   })
 }
