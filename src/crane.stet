@@ -67,6 +67,9 @@ pub type Report = finished | stopped(Obstacle) | landed_hard(Noise)
 
 // `idle` says, for each cab, whether its crane has no orders.
 pub fn Crane.work(edit self, edit site: Site, idle: [Bool]) -> Report? {
+  spec queued = old @orders
+  spec next = queued.find_where(order => not is_satisfied(order, old @load, old site, idle))
+
   // A crane never gains or loses a sleeper, and moves no girder but its own.
   claim site.sleepers.size == (old site).sleepers.size
     and site.girders.size == (old site).girders.size
@@ -98,15 +101,62 @@ pub fn Crane.work(edit self, edit site: Site, idle: [Bool]) -> Report? {
     every i, was in (old site).girders { site.girders[i].level >= was.level - 1 }
   }
 
+  // It never gains a cue.
+  claim every cue: Cue {
+    if @orders.has(:wait_for(cue)) { queued.has(:wait_for(cue)) }
+  }
+
+  // A cue is passed only if it and all before it are met as the turn starts. Otherwise it's kept,
+  // with all that's behind it, unless the crane is stopped.
+  claim every i, order in queued {
+    if order is :wait_for(_) and next is some(at) and at <= i and result is not some(:stopped(_)) {
+      kept = queued.size - i
+      kept <= @orders.size and @orders[@orders.size - kept..] == queued[i..]
+    }
+  }
+
+  // At a cue that isn't met, the crane does nothing. Those that are met take no time, so any other
+  // order that comes next is worked on in this turn.
+  claim match next {
+    none => site == old site and @orders.is_empty()
+    some(at) if queued[at] is :wait_for(_) =>
+      site == old site and @orders == queued[at..] and @winding == old @winding
+    some(_) => Crane.advance.calls.size == 1
+  }
+
+  claim before Crane.advance(worker, _) { next is some(at) and worker.orders == queued[at..] }
+
   if @orders.is_empty() { return none }
 
   // Cues are looked at only here, at the start of the crane's turn.
-  while @orders.first() is some(first) and @is_met(first, site, idle) { _ = @orders.remove(0) }
+  @skip_met_orders(site, idle)
   order = @orders.first() else return :finished
   if order is :wait_for(_) { none } else { @advance(edit site) }
 }
 
+// Whether there's nothing left to do for this order.
+spec fn is_satisfied(order: Order, load: Int, site: Site, idle: [Bool]) -> Bool {
+  match order {
+    :wait_for(:rider) => any sleeper in site.sleepers { sleeper.footing.girder == load }
+    :wait_for(:clear) => every sleeper in site.sleepers { sleeper.footing.girder != load }
+    :wait_for(:crane(cab)) => idle.get(Int(cab)) == true
+    :hook_to(square) => site.girders.get(load)?.middle == square
+    :hoist_to(level) => site.girders.get(load)?.level == level
+    :repeat(_, _) | :wait(_) | :drop => false
+  }
+}
+
+fn Crane.skip_met_orders(edit self, site: Site, idle: [Bool]) {
+  spec next = (old @orders).find_where(order => not is_satisfied(order, old @load, site, idle))
+
+  claim if next is some(at) { @orders == (old @orders)[at..] } else { @orders.is_empty() }
+
+  while @orders.first() is some(order) and @is_met(order, site, idle) { _ = @orders.remove(0) }
+}
+
 fn Crane.is_met(self, order: Order, site: Site, idle: [Bool]) -> Bool {
+  claim result == is_satisfied(order, @load, site, idle)
+
   match order {
     :wait_for(:rider) => site.has_rider(@load)
     :wait_for(:clear) => not site.has_rider(@load)
@@ -117,6 +167,9 @@ fn Crane.is_met(self, order: Order, site: Site, idle: [Bool]) -> Bool {
 
 // Spends one tick on the first order.
 fn Crane.advance(edit self, edit site: Site) -> Report? {
+  // The tick is never wasted.
+  claim (old @orders)[0] is :wait_for(_) or self != old self or site != old site
+
   order = @orders[0]
   if order is :drop { return @drop(edit site) }
 

@@ -99,9 +99,7 @@ pub fn Game.run(edit self, edit tx: Tx, name: Str, request: Command) fails Refus
       if succeeds {
         crane.orders == wanted
       } else {
-        wanted.size > 32
-          or not was.reaches(plan.orders)
-          or (old @night).would_close_circle(cab, plan.orders)
+        wanted.size > 32 or not was.reaches(plan.orders) or (old @night).has_circle_if(cab, wanted)
       }
     } else {
       crane == was

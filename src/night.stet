@@ -49,6 +49,42 @@ pub type Night {
   }
   // Each cab has a crane, which carries that cab's load.
   claim @cranes.size == Cab.all.size and every i, crane in @cranes { crane.load == i }
+  // Cranes never wait for each other in a circle.
+  claim not has_circle(@cranes[0].orders, @cranes[1].orders, @cranes[2].orders)
+
+// Whether cranes A, B and C would wait in a circle of one, two or three if these were their orders.
+spec fn has_circle(a: [Order], b: [Order], c: [Order]) -> Bool {
+  awaits(a, :a)
+    or awaits(b, :b)
+    or awaits(c, :c)
+    or (awaits(a, :b) and awaits(b, :a))
+    or (awaits(a, :c) and awaits(c, :a))
+    or (awaits(b, :c) and awaits(c, :b))
+    or (awaits(a, :b) and awaits(b, :c) and awaits(c, :a))
+    or (awaits(a, :c) and awaits(c, :b) and awaits(b, :a))
+}
+
+spec fn awaits(orders: [Order], cab: Cab) -> Bool { orders.has(:wait_for(:crane(cab))) }
+
+pub spec fn Night.has_circle_if(self, cab: Cab, orders: [Order]) -> Bool {
+  (a, b, c) = (@cranes[0].orders, @cranes[1].orders, @cranes[2].orders)
+  match cab {
+    :a => has_circle(orders, b, c)
+    :b => has_circle(a, orders, c)
+    :c => has_circle(a, b, orders)
+  }
+}
+
+// No group of cranes can hold each other up for good, since one of them waits for none of the
+// group.
+pub proof fn cranes_never_deadlock(tonight: Night, group: Set<Cab>) {
+  claim if any cab: Cab { group.has(cab) } {
+    any cab: Cab {
+      group.has(cab)
+        and every other: Cab { not (group.has(other) and tonight.waits_for(cab, other)) }
+    }
+  }
+}
 
 // The first sleeper takes the easiest door, and no two in a row try the same one.
 pub fn schedule(seed: Int, gap: Gap) -> List<Arrival> {
@@ -81,11 +117,15 @@ pub spec fn Night.is_same_but_for_cranes(self, other: Night) -> Bool {
 }
 
 pub fn Night.add_orders(edit self, cab: Cab, orders: [Order]) {
+  // A line is called a circle just when it would make one.
+  claim (fails BadOrder.circle)
+    == (old self).has_circle_if(cab, (old @cranes)[Int(cab)].orders + orders)
+
   if @would_close_circle(cab, orders) { fail BadOrder.circle }
   @cranes[Int(cab)].add_orders(orders)
 }
 
-pub fn Night.would_close_circle(self, cab: Cab, orders: [Order]) -> Bool {
+fn Night.would_close_circle(self, cab: Cab, orders: [Order]) -> Bool {
   Cab.all.any(other => orders.has(:wait_for(:crane(other))) and @leads_to(other, cab))
 }
 
@@ -142,6 +182,13 @@ fn Night.work(edit self, cab: Cab, edit events: List<Event>) {
   claim Crane.work.calls.size == 1
   claim before Crane.work(worker, _) { worker.load == Int(cab) }
   claim is_scored(old @tally, old events, @tally, events)
+
+  // Its cues are judged by the night as it is when its turn starts.
+  claim before Crane.work(_, seen, idle) {
+    seen == old @site and every other: Cab {
+      idle.get(Int(other)) == (old @cranes)[Int(other)].orders.is_empty()
+    }
+  }
 
   // Each hard landing is heard, once, and nothing else is.
   claim after Crane.work returned some(:landed_hard(noise)) {
