@@ -106,6 +106,10 @@ pub fn Game.run(edit self, edit tx: Tx, name: Str, request: Command) fails Refus
     }
   }
 
+  // A trial changes nothing in the game, and nobody else hears of it.
+  claim if request is :trial(_, _) { identical(self, Game { ..old self, crew: @crew }) }
+  claim before Crew.tell(_, _, hearer, _) { request is not :trial(_, _) or hearer == name }
+
   match request {
     :help => @crew.tell(edit tx, name, "{command.help}\n\n{map.legend}")
     :look => @look(edit tx, name)
