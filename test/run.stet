@@ -10,6 +10,7 @@ const max_players = 256
 
 fn main() {
   with_server(play_on_a_full_site)
+  with_server(plan_on_a_full_site)
   with_server(play_through_hang_ups)
 }
 
@@ -39,6 +40,22 @@ fn play_on_a_full_site(port: net.Port) {
   player.add("crane a\nto g3, level 3\n".bytes)
   _ = read_until(player, "Mo curls up in the bed at l3.")
   for watcher in watchers { _ = read_until(watcher, "Mo curls up in the bed at l3.") }
+}
+
+// Every crane has all the orders that it can hold, and everyone tries the longest line at once.
+fn plan_on_a_full_site(port: net.Port) {
+  players = List.filled_by(max_players, i => clock_in(port, "player{i}"))
+  orders = "wait rider" + ", wait clear".repeat(31)
+  for i, letter in ["a", "b", "c"] {
+    players[i].add("crane {letter}\n{orders}\n".bytes)
+    _ = read_until(players[i], "* player{i}: crane")
+  }
+
+  trial = "try b stop, {orders}".pad_end(400)
+  for player in players { player.add("{trial}\n".bytes) }
+  for player in players {
+    _ = read_until(player, "If so, crane B will still be waiting")
+  }
 }
 
 // While ann's longest line is being paced, a stranger shouts and resets the connection, over and
