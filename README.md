@@ -26,11 +26,38 @@ Climb into crane A, and put its girder in the gap. The reply tells you at once w
     * ann: crane A will be at g3 level 3 east-west in 9s.
       Mo, due at a3 level 3 in 15s: boards A in 30s, reaches the bed at l3 in 48s
 
-The other three doors need more than a bridge. Try a lift, two cranes' girders end to end, and a turn with the rider aboard.
+## Your first ride
+The other three doors need more than a bridge. On a fresh server with `--seed 1`, Otto comes out at w3 on level 5, and his bed is two levels down. So crane C has to meet him, wait until he's aboard, and lower him. The cue `wait rider` does the timing for you.
+
+Try the plan before you take a cab, while time stands still. A trial changes nothing, and only you see it:
+
+    try c to q3, wait rider, lower 2
+    If so, crane C will be at q3 level 3 east-west in 132s.
+      Mo, due at a3 level 3 in 15s: FALLS off e3 in 30s
+      Otto, due at w3 level 5 in 111s: boards C in 126s, reaches the bed at l3 in 144s
+
+That gets Otto to bed, so give the orders:
+
+    crane c
+    * ann takes crane C.
+    to q3, wait rider, lower 2
+    * ann: crane C will be at q3 level 3 east-west in 132s.
+      Mo, due at a3 level 3 in 15s: FALLS off e3 in 30s
+      Otto, due at w3 level 5 in 111s: boards C in 126s, reaches the bed at l3 in 144s
+
+The crane will see to it without you, so you can go and bridge Mo's gap. A minute later, Enter shows what C has left to do:
+
+      will be at q3 level 3 east-west in 72s
+      orders: wait rider, lower 2
+
+For the last two doors, try two cranes' girders end to end, and a turn with the rider aboard.
 
 ## How to play
 - A sleeper steps straight ahead every 3 seconds, even while riding, and turns right at a bump. They cross between girders only where two ends meet on one level.
 - A crane's orders queue up: `swing left 2`, `extend`, `retract`, `raise`, `lower 2`, `turn right`, `to g3`, `level 3`, `wait 5` and `drop`. `stop` forgets them.
+- A cue holds back the orders behind it: `wait rider` until a sleeper is on your girder, `wait clear` until nobody is, and `wait crane b` until B has no orders left. Cranes can't wait for each other in a circle.
+- `try a to g3, level 3` shows the reply that crane A's operator would get for those orders. Anyone can try any crane.
+- If your orders change another crane's forecast, they still stand, and everyone is told: `! That changes crane C: it will STOP short of…`
 - Lowering is slow and silent. A `drop` is instant, but its bang makes nearby sleepers restless, and a second bang wakes them.
 - Enter shows the site, and `watch` shows it at every footstep. `say` talks to the crew, and `help` explains the rest.
 - A crane carries on when you leave its cab, so one player can work all three. Time stands still while every cab is empty.
@@ -46,6 +73,8 @@ Proved, of the site:
 
 Proved, of each second of a night:
 - Each crane works once, from A to C. Its hook goes one square at most, and only to a square in its reach. A crane that's stopped or has no orders moves nothing.
+- A crane gets past a cue only if that's met as its turn starts, with the orders before it done. It then works on the next order in that same turn. At a cue that isn't met, it does nothing.
+- Cranes never wait for each other in a circle, counting every `wait crane` that's queued.
 - Then, in every third second and in no other, each sleeper who's out takes exactly one step.
 - Until dawn, nobody is kept indoors when they're next and due, unless every doorway is blocked.
 - A load that comes down more than a level makes a bang. Everyone in its range hears that once, and nobody else does. It wakes those who are restless, and makes the others restless for 30 seconds without moving or turning them.
@@ -53,7 +82,8 @@ Proved, of each second of a night:
 
 Proved, of the players:
 - Nobody sits in two cabs. While you stay connected, whatever others type and whoever comes or goes, you keep yours for 120 game seconds after you climbed in or last gave an order. After that, anyone may have it.
-- Your valid orders are queued on the crane that you sit in. No command touches any other crane, or anything else in the night.
+- Your valid orders are queued on the crane that you sit in. They're refused only if they're too many, are out of reach or would make a circle. No command touches any other crane, or anything else in the night.
+- A trial changes nothing in the night, the cabs or anyone's 120 seconds, and nobody else is told of it.
 - The message that's read from a `say` is never longer than the line that was typed.
 - A tick moves the cabs' clock and the night on by one second, or by none if every cab is empty. Nothing else moves them.
 
@@ -65,10 +95,12 @@ Only tested:
 - The shapes of sweeps, and how distances and turns are measured. These are compared with a separate model made of cubes.
 - The cranes' timing and routes, where a drop ends, when sleepers are due, which door they take, and who steps first. Whole nights, with crowds out and all three cranes at work, are compared with a separate model at every second.
 - That the projected footsteps come true. They're compared with the real night and with that model.
+- That a trial gets just the reply or refusal that its orders would. The two are compared all through random nights.
+- What a reply foretells: how a crane ends, its bang, its later riders, and the warnings about other cranes.
 - That a line is read as the right command and run under its sender's name, that a refused one changes nothing, and that ticks come as often as `--tick` says.
 - The pace of later nights, the map, the messages and the connections, including their limits, races between players and a full site of 256.
 
 ## The code
-The rules use no ports. They build up from `space`, `girder` and `site` through `jib`, `crane` and `layout` to `night` and `forecast`. `map`, `words` and `board` show them, `command` reads what players type, and `game` joins those to `cabs` and `crew`. `talk` handles one connection.
+The rules use no ports. They build up from `space`, `girder` and `site` through `jib`, `crane` and `layout` to `night` and `forecast`. `map`, `words`, `board` and `reply` show them, `command` reads what players type, and `game` joins those to `cabs` and `crew`. `talk` handles one connection.
 
 The two models are in `model.tests` and `night_model.tests`. They repeat the building's plan and the rules' numbers on purpose, as some claims do, so a change to a rule has to be made there too.
