@@ -174,6 +174,7 @@ pub fn Night.tick(edit self) -> List<Event> {
   for cab in Cab.all { @work(cab, edit events) }
   if @now % ticks_per_step == 0 { @walk_everyone(edit events) }
   @admit_next(edit events)
+  prove is_scored(old @tally, [], @tally, events)  // Without this, the proof needs a long search.
   if @now == dawn { @clear_site(edit events) }
   events
 }
@@ -310,6 +311,7 @@ spec fn last_step(before: Site, sleeper: Sleeper) -> Event {
 // A sleeper whose doorway is blocked takes the next clear one, clockwise.
 fn Night.admit_next(edit self, edit events: List<Event>) {
   claim if @arrived == old @arrived { @has_nobody_to_admit() }
+  claim is_scored(old @tally, old events, @tally, events)
 
   Arrival { due, door: first_choice } = @arrivals.get(@arrived) else return
   if @now < due { return }
