@@ -1,7 +1,9 @@
 # Notes
 
 ## Open questions about the spec
-None.
+These were decided here. The owner may want them otherwise.
+- **Is a later sleeper listed if they board in the very second that the crane's orders end?** No. Cranes move first, so it has none by then.
+- **Is the crew warned of a change that the forecast's words don't show?** No. A crane that "will be busy for the rest of the night" either way gets no `!` line, even if it's now held up.
 
 ## Rules that must always hold
 1. Nothing ever hits anything: a crane stops before its girder, its cable or its rider would touch steel, a cable or a sleeper.
@@ -35,7 +37,7 @@ None.
 - A line is refused if it would have a crane wait for itself, directly or through others, counting every `wait crane` that would then be queued anywhere. That reason is given ahead of too many orders or a square out of reach.
 - A crane's forecast says that it will still be waiting if the night will end with a cue first in its queue. However it ends, it adds the BANG of the first drop that will land tonight with orders behind it.
 - Everyone is told when a line changes the words of another crane's forecast, from A to C, straight after the line's own forecast.
-- The board, the map and the fall warnings cover the sleepers who are out and the next to come. A reply to orders adds each later one who will board that crane while it has orders, soonest to end first. A crane that ends in the second that they board has none by then. A sleeper's line names the first crane that they'll board, which may be another.
+- The board, the map and the fall warnings cover the sleepers who are out and the next to come. A reply to orders adds each later one who will board that crane while it has orders, soonest to end first. A sleeper's line names the first crane that they'll board, which may be another.
 - A drop ends where an end of the load meets a girder or a bed, or just above whatever is beneath, and the crane's other orders go on. It's heard 2 squares from the hook, and 2 more for each level fallen, at any height. A sleeper stays restless for 30 seconds.
 - A night lasts 360 seconds, or until its last sleeper is counted. Anyone still out at dawn goes to the net. The cranes are then parked and lose their orders, but keep their operators.
 - Sleepers come every 48 seconds at first. That shrinks by 9, down to 12, after a night when more got to bed than to the net, and otherwise grows back by 9.
