@@ -1,6 +1,5 @@
 // One night on the site. Nothing here is left to chance once the night has begun, so ticking a copy
 // shows the future.
-import arrays
 import random
 import ./crane { BadOrder, Crane, Order, Report }
 import ./layout { Cab, Door }
@@ -200,11 +199,13 @@ fn Night.work(edit self, cab: Cab, edit events: List<Event>) {
     Crane.work returned some(:landed_hard(noise)) and Night.disturb_everyone never called
   }
 
-  idle = arrays.map(Cab.all, other => @cranes[Int(other)].orders.is_empty())
+  idle = [@is_idle(:a), @is_idle(:b), @is_idle(:c)]
   report = @cranes[Int(cab)].work(edit @site, idle) else return
   events.push(:reports(cab, report))
   if report is :landed_hard(noise) { @disturb_everyone(noise, edit events) }
 }
+
+fn Night.is_idle(self, cab: Cab) -> Bool { @cranes[Int(cab)].orders.is_empty() }
 
 fn Night.disturb_everyone(edit self, noise: Noise, edit events: List<Event>) {
   spec before = old @site
