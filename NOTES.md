@@ -2,8 +2,7 @@
 
 ## Open questions about the spec
 These were decided here. The owner may want them otherwise.
-- **Is a later sleeper listed if they board in the very second that the crane's orders end?** No. Cranes move first, so it has none by then.
-- **Is the crew warned of a change that the forecast's words don't show?** No. A crane that "will be busy for the rest of the night" either way gets no `!` line, even if it's now held up.
+- **May `go` give orders to a crane that someone else is working?** No. The ticket says that it works "from any cab or none", but rule 7 outranks that. It gets `? Someone else is working crane A.`, and the trial is kept. Once that operator's 120 seconds are up, `go` is accepted. They keep their seat, and their seconds don't start again.
 
 ## Rules that must always hold
 1. Nothing ever hits anything: a crane stops before its girder, its cable or its rider would touch steel, a cable or a sleeper.
@@ -16,9 +15,11 @@ These were decided here. The owner may want them otherwise.
 8. Every sleeper who's out takes exactly one step every 3 seconds.
 9. A bang reaches every sleeper in its range, and no others.
 10. Sleepers keep coming all night. One who's due stays indoors only while every doorway is blocked.
-11. A trial changes nothing in the game, and tells me exactly what giving those orders at that moment would.
+11. A trial changes nothing in the game but what my own `go` will give, and tells me exactly what giving those orders at that moment would.
 12. An order behind a cue never starts before the cue is met, and isn't held back once it is.
 13. Cranes never wait for each other in a circle.
+14. An accepted `go` gives just the line that I last tried, once, to the crane that I tried it on.
+15. Nobody else's trial changes what my `go` gives.
 
 ## Other rules that a player would notice
 - A hook reaches the squares that are 2 to 5 from its mast, counting a diagonal as one. Levels go from 1 to 7, and a load has to stay on the map.
@@ -36,12 +37,14 @@ These were decided here. The owner may want them otherwise.
 - A cue is looked at only at the start of its crane's turn, once the orders before it are done. If it's met, the next order starts in that second. So a crane that waits for an earlier letter starts in the second that the other ends, and one that waits for a later letter starts in the next. `raise, wait clear` ends in its fourth second.
 - A line is refused if it would have a crane wait for itself, directly or through others, counting every `wait crane` that would then be queued anywhere. That reason is given ahead of too many orders or a square out of reach.
 - A crane's forecast says that it will still be waiting if the night will end with a cue first in its queue. However it ends, it adds the BANG of the first drop that will land tonight with orders behind it.
-- Everyone is told when a line changes the words of another crane's forecast, from A to C, straight after the line's own forecast.
-- The board, the map and the fall warnings cover the sleepers who are out and the next to come. A reply to orders adds each later one who will board that crane while it has orders, soonest to end first. A sleeper's line names the first crane that they'll board, which may be another.
+- Everyone is told when a line changes the words of another crane's forecast, from A to C, straight after the line's own forecast. A crane that "will be busy for the rest of the night" either way gets no `!` line, even if it's now held up.
+- `go` has to be alone on its line. It's answered as its orders would be if they were typed in that crane now, so it may be refused though the trial wasn't. Someone else's working the crane is the reason that's given first.
+- A player's latest trial is kept, even into the next night, until they make another, use it or disconnect. A refused trial doesn't replace it, and a refused `go` changes nothing.
+- The board, the map and the fall warnings cover the sleepers who are out and the next to come. A reply to orders adds each later one who will board that crane while it has orders, soonest to end first. A crane that ends in the second that they board has none by then. A sleeper's line names the first crane that they'll board, which may be another.
 - A drop ends where an end of the load meets a girder or a bed, or just above whatever is beneath, and the crane's other orders go on. It's heard 2 squares from the hook, and 2 more for each level fallen, at any height. A sleeper stays restless for 30 seconds.
 - A night lasts 360 seconds, or until its last sleeper is counted. Anyone still out at dawn goes to the net. The cranes are then parked and lose their orders, but keep their operators.
 - Sleepers come every 48 seconds at first. That shrinks by 9, down to 12, after a night when more got to bed than to the net, and otherwise grows back by 9.
-- Climbing into a cab, even one's own, starts its 120 seconds again. Looking, talking, a trial, a refused line or a crane's waiting doesn't.
+- Climbing into a cab, even one's own, starts its 120 seconds again. So does its operator's accepted `go`, whichever crane that's for. Looking, talking, a trial, a refused line or a crane's waiting doesn't.
 - The night is kept, paused, when everyone has gone.
 - A name is 1 to 16 letters or digits, shown in lower case, and has to be given within a minute of connecting, however many tries that takes.
 - A line that isn't UTF-8, or has a control character in it, is refused.
