@@ -24,6 +24,12 @@ pub fn Cabs.cab_of(self, name: Str) -> Cab? {
   none
 }
 
+// Whether nobody else is at work in this cab.
+pub fn Cabs.is_open_to(self, name: Str, cab: Cab, now: Size) -> Bool {
+  sitting = @operators.get(cab) else return true
+  sitting.name == name or now - sitting.last_active >= doze_ticks
+}
+
 // Moves a player into a cab, from any other. Returns false if someone else is at work there.
 pub fn Cabs.enter(edit self, name: Str, cab: Cab, now: Size) -> Bool {
   claim result
@@ -41,11 +47,7 @@ pub fn Cabs.enter(edit self, name: Str, cab: Cab, now: Size) -> Bool {
     other_cab == cab or other.name == name or @operators.get(other_cab) == other
   }
 
-  if @operators.get(cab) is some(sitting)
-      and sitting.name != name
-      and now - sitting.last_active < doze_ticks {
-    return false
-  }
+  if not @is_open_to(name, cab, now) { return false }
 
   @leave(name)
   @operators[cab] = Operator { name, last_active: now }

@@ -16,6 +16,7 @@ pub type Command =
   | climb_down
   | drive(Plan)
   | trial(Cab, Plan)
+  | go
   | say(Text)
   | quit
 
@@ -55,6 +56,7 @@ pub fn parse(line: [u8]) -> Command fails Refusal {
     ["leave"] => :climb_down
     ["quit"] => :quit
     ["try", ..] => parse_trial((rest else "").lower_ascii())
+    ["go"] => :go
     else => :drive(parse_plan(text.lower_ascii()))
   }
 }
@@ -152,6 +154,8 @@ pub const help = """
   try A|B|C ORDERS      see the reply that those orders would get, as in:
                         try c to q3, wait rider, lower 2
   A trial needs no cab and changes nothing, and only you see it.
+  go                    give the orders of your latest trial to its crane, once
+  Go works from any cab or none, unless someone else is working that crane.
 
   A reply says how the orders will end, and warns of a BANG along the way. It
   lists who's out, who's next, and who else will board while you have orders.

@@ -55,6 +55,13 @@ test "a trial without a crane or without orders is refused with an example" {
   }
 }
 
+test "go is a command only when it's alone on its line" {
+  expect parse(each("go", " GO\t")) == :go
+  expect parse(each("go 2", "go a", "go,", "go, raise", "raise, go", "try a go")) fails Refusal {
+    ..,
+  }
+}
+
 test "a message may be in any language, but has to be UTF-8" {
   expect parse("say café\t晚安") == :say("café 晚安")
   expect parse(concat(["say caf", [u8(0xe9)]])) fails Refusal { .. }

@@ -1,6 +1,6 @@
 // The state that all connections share, and what each command and each tick does to it. A change
 // runs on a draft, so if it's refused or panics, the state stays as it was.
-import shared_state { SharedState, Tx, Visitor }
+import shared_state { SharedState, Table, Tx, Visitor }
 import ./board
 import ./cabs { Cabs, Operator }
 import ./command { Command, Plan, Refusal }
@@ -16,9 +16,12 @@ const warning_ticks = 9
 
 pub shared port Shared = SharedState<Game>
 
+data Trial { cab: Cab, plan: Plan }
+
 pub type Game {
   pub crew: Crew = Crew(),
   cabs: Cabs = Cabs(),
+  trials: Table<Text, Trial> = Table(),  // what each player's `go` would give
   night: Night,
   night_number: Size = 1,
   gap: Gap,
@@ -32,7 +35,10 @@ pub type Game {
   // Only a command or a tick changes the night.
   claim every pub method except [run, tick] { @night == old @night }
 
-fn Game.visit_tables(edit self, edit visitor: Visitor) { @crew.visit_tables(edit visitor) }
+fn Game.visit_tables(edit self, edit visitor: Visitor) {
+  @crew.visit_tables(edit visitor)
+  @trials.visit(edit visitor)
+}
 
 pub fn new(seed: u32) -> SharedState<Game> {
   gap = night.longest_gap
@@ -54,6 +60,7 @@ pub fn Game.leave(edit self, edit tx: Tx, name: Str) {
   }
 
   @cabs.leave(name)
+  @trials.remove(name)
   @crew.remove(name)
   @crew.tell_everyone(edit tx, "* {name} clocks out.")
 }
@@ -118,6 +125,7 @@ pub fn Game.run(edit self, edit tx: Tx, name: Str, request: Command) fails Refus
     :climb_down => @climb_down(edit tx, name)
     :drive(plan) => @drive(edit tx, name, plan)
     :trial(cab, plan) => @try_out(edit tx, name, cab, plan)
+    :go => @go(edit tx, name)
     :say(message) => @crew.tell_everyone(edit tx, "<{name}> {message}")
     :quit => @crew.say_goodbye(edit tx, name)
   }
@@ -137,11 +145,12 @@ fn Game.toggle_watching(edit self, edit tx: Tx, name: Str) {
 }
 
 fn Game.enter_cab(edit self, edit tx: Tx, name: Str, cab: Cab) fails Refusal {
-  if not @cabs.enter(name, cab, @ticks) {
-    fail Refusal { reason: "Someone else is working crane {cab.letter}." }
-  }
-
+  if not @cabs.enter(name, cab, @ticks) { fail in_use(cab) }
   @crew.tell_everyone(edit tx, "* {name} takes crane {cab.letter}.")
+}
+
+fn in_use(cab: Cab) -> Refusal {
+  Refusal { reason: "Someone else is working crane {cab.letter}." }
 }
 
 fn Game.climb_down(edit self, edit tx: Tx, name: Str) fails Refusal {
@@ -150,10 +159,23 @@ fn Game.climb_down(edit self, edit tx: Tx, name: Str) fails Refusal {
   @crew.tell_everyone(edit tx, "* {name} climbs down from crane {cab.letter}.")
 }
 
-// Everyone is told where the crane is going, and its operator sees what that does for the sleepers.
 fn Game.drive(edit self, edit tx: Tx, name: Str, plan: Plan) fails Refusal {
   cab = @cabs.take_controls(name, @ticks)
     else fail Refusal { reason: "Take a crane first, as in: crane a" }
+  @give_orders(edit tx, name, cab, plan)
+}
+
+fn Game.go(edit self, edit tx: Tx, name: Str) fails Refusal {
+  Trial { cab, plan } = @trials.get(name)
+    else fail Refusal { reason: "Try some orders first, as in: try a to g3, level 3" }
+  if not @cabs.is_open_to(name, cab, @ticks) { fail in_use(cab) }
+  @give_orders(edit tx, name, cab, plan)
+  @trials.remove(name)
+  _ = @cabs.take_controls(name, @ticks)  // They're at work in their own cab, if they have one.
+}
+
+// Everyone is told where the crane is going, and the player sees what that does for the sleepers.
+fn Game.give_orders(edit self, edit tx: Tx, name: Str, cab: Cab, plan: Plan) fails Refusal {
   planned = with_plan(@night, cab, plan)
   answer = reply.of(@night, planned, cab)
   @night = planned
@@ -163,6 +185,7 @@ fn Game.drive(edit self, edit tx: Tx, name: Str, plan: Plan) fails Refusal {
 
 fn Game.try_out(edit self, edit tx: Tx, name: Str, cab: Cab, plan: Plan) fails Refusal {
   answer = reply.of(@night, with_plan(@night, cab, plan), cab)
+  @trials.put(name, Trial { cab, plan })
   @crew.tell(edit tx, name, "If so, {answer.news}")
   for walk in answer.walks { @crew.tell(edit tx, name, walk) }
 }

@@ -571,3 +571,161 @@ test "a bad cue or trial is refused, and changes nothing" with scenarios {
     expect send("a", "look\n") == board
   })
 }
+
+const no_trial = "? Try some orders first, as in: try a to g3, level 3\n"
+
+// In one wait of over ten minutes, the clock would jump past some of the slow server's ticks.
+fn wait_ticks(count: Size) {
+  for _ in 0..count { wait(slow_tick) }
+}
+
+test "go gives a tried ride from no cab, once, while time stands still" with scenarios {
+  with_server(() => {
+    clock_in(["ann", "bob"])
+    _ = send("ann", "try c to q3, wait rider, lower 2\n")
+    expect send("ann", "go\n") == "* ann: {ottos_ride}"
+    expect receive("bob") == "* ann: crane C will be at q3 level 3 east-west in 132s.\n"
+
+    wait(1m)
+    board = send("ann", "look\n")
+    expect board.contains("Dawn in 360s. 0 in bed, 0 in the net. Time stands still")
+    expect board.contains("""
+      Crane C (free cab): r9 level 5 east-west
+        will be at q3 level 3 east-west in 132s
+        orders: to q3, wait rider, lower 2
+
+      """)
+    expect send("ann", "go\n") == no_trial
+  })
+}
+
+test "a two-crane lift can be set up before the clock starts" with scenarios {
+  with_slow_server(() => {
+    clock_in(["ann"])
+    _ = send("ann", "try c to q11, level 2\n")
+    expect send("ann", "go\n")
+      .starts_with("* ann: crane C will be at q11 level 2 east-west in 12s.\n")
+    _ = send("ann", "try b wait crane c, to n11, level 2\n")
+    expect send("ann", "go\n")
+      .starts_with("* ann: crane B will be at n11 level 2 east-west in 30s.\n")
+
+    _ = send("ann", "crane a\n")
+    wait_ticks(212)
+    expect not receive("ann").contains("Nell curls up")
+    wait_ticks(1)
+    expect receive("ann").contains("* Nell curls up in the bed at j7. Zzz.\n")
+    expect seconds_to_dawn("ann") == 360 - 213
+  })
+}
+
+test "go is answered as of now, and restarts the 120 seconds in another cab" with scenarios {
+  with_slow_server(() => {
+    clock_in(["ann", "bob"])
+    expect send("ann", "crane b\ntry a to g3, level 3\n").contains("reaches the bed at l3")
+    wait_ticks(24)
+    expect seconds_to_dawn("ann") == 360 - 24
+    expect send("ann", "go\n") == """
+      * ann: crane A will be at g3 level 3 east-west in 9s.
+        Mo, at d3 level 3 going east: FALLS off e3 in 9s
+        Pia, due at d13 level 4 in 39s: FALLS off d9 in 54s
+
+      """
+    board = send("ann", "look\n")
+    expect board.contains("Crane A (free cab)") and board.contains("Crane B (ann)")
+
+    wait_ticks(119)
+    expect seconds_to_dawn("bob") == 360 - 143
+    expect send("bob", "crane b\n") == "? Someone else is working crane B.\n"
+    wait_ticks(1)
+    expect send("bob", "crane b\n").ends_with("* bob takes crane B.\n")
+  })
+}
+
+test "go gives the player's own latest trial that wasn't refused, stop and all" with scenarios {
+  with_server(() => {
+    clock_in(["ann", "bob"])
+    expect send("ann", "try a lower\ntry a raise\ntry a to w1\n").contains("? Your hook can't")
+    _ = send("bob", "try c lower\n")
+    expect send("ann", "go\n")
+      == "* ann: crane A will be at f5 level 6 east-west in 3s.\n{mo_falls}\n"
+    _ = receive("bob")
+    expect send("bob", "go\n")
+      == "* bob: crane C will be at r9 level 4 east-west in 3s.\n{mo_falls}\n"
+
+    _ = send("ann", "try a stop, lower\ngo\n")
+    expect send("ann", "look\n").contains("\n  orders: lower\nCrane B")
+  })
+}
+
+test "everyone is told when a go spoils a move that was ordered since the trial" with scenarios {
+  with_slow_server(() => {
+    clock_in(["ann", "bob"])
+    _ = send("ann", "try b to n11, level 2\n")
+    _ = send("bob", "crane c\nto q3\n")
+    _ = receive("ann")
+    expect send("ann", "go\n") == "* ann: {spoiled_move}{mo_falls}\n"
+    expect receive("bob") == "* ann: {spoiled_move}"
+  })
+}
+
+test "a go that no longer fits is refused, and works once there's room" with scenarios {
+  with_slow_server(() => {
+    clock_in(["ann"])
+    _ = send("ann", "crane a\ntry a wait{", wait".repeat(31)}\n")
+    _ = send("ann", "raise\n")
+    expect send("ann", "go\n") == "? A crane holds 32 orders at most.\n"
+    expect send("ann", "look\n").contains("\n  orders: raise\nCrane B")
+
+    _ = send("ann", "stop\n")
+    expect send("ann", "go\n")
+      == "* ann: crane A will be at f5 level 5 east-west in 32s.\n{mo_falls}\n"
+  })
+}
+
+test "a go with anything else on its line is refused, and changes nothing" with scenarios {
+  with_server(() => {
+    clock_in(["ann"])
+    expect send("ann", "go\n") == no_trial
+    _ = send("ann", "try a raise\n")
+    board = send("ann", "look\n")
+    for line in ["go 2", "go a", "raise, go", "try a go"] {
+      expect send("ann", "{line}\n").lines() is [refusal] and refusal.starts_with("? ")
+    }
+
+    expect send("ann", "look\n") == board
+    expect send("ann", "go\n").starts_with("* ann: crane A will be at f5 level 6")
+  })
+}
+
+test "a trial leaves with its player, whether they quit or hang up" with scenarios {
+  has_quit = each(true, false)
+  with_server(() => {
+    clock_in(["ann"])
+    expect send("ann", "try a raise\n").starts_with("If so, crane A")
+    if has_quit { _ = send("ann", "quit\n") } else { close("ann") }
+    wait(1s)
+    expect send("ann-again", "ann\n").contains("* ann clocks in.\n")
+    expect send("ann-again", "go\n") == no_trial
+  })
+}
+
+test "go can't drive a crane that someone else is working, until they've dozed off" with scenarios {
+  with_slow_server(() => {
+    clock_in(["ann", "bob"])
+    _ = send("bob", "crane a\nwait rider\n")
+    expect send("ann", "try a stop, raise\n").contains("If so, crane A")
+
+    wait_ticks(119)
+    expect seconds_to_dawn("ann") == 360 - 119
+    board = send("bob", "look\n").cut_text("Dawn in").1
+    expect send("ann", "go\n") == "? Someone else is working crane A.\n"
+    expect receive("bob") == ""
+    expect send("bob", "look\n").cut_text("Dawn in").1 == board
+
+    // Bob keeps his seat, but ann's orders haven't restarted his 120 seconds.
+    wait_ticks(1)
+    expect send("ann", "go\n").contains("* ann: crane A will be at f5 level 6 east-west in 3s.\n")
+    expect send("ann", "look\n").contains("Crane A (bob)")
+    expect send("ann", "crane a\n") == "* ann takes crane A.\n"
+  })
+}
