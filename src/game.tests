@@ -96,6 +96,76 @@ test "a trial changes nothing, and is answered just as the orders then are" (see
   }
 }
 
+// What a go should do, found by typing the tried line in its crane, in this copy of the game.
+// Returns the player's answer, what a bystander hears, and the night that's left.
+fn type_in_cab(take game: Game, name: Str, cab: Cab, line: Str) -> (Text, Text, Night) {
+  var tx = Tx.for_test()
+  climbing = game.answer_to(edit tx, name, "crane {cab.name}")
+  if climbing.starts_with("? ") { return (climbing, "", game.night) }
+
+  _ = game.crew.take_outbox("bystander")
+  answer = game.answer_to(edit tx, name, line)
+  (answer, game.crew.take_outbox("bystander").text, game.night)
+}
+
+test "a go is answered just as its line would be in that crane now" (seed: u32, gap: Gap) {
+  var game = Game { night: Night(night.schedule(seed, gap)), gap, seed }
+  var tx = Tx.for_test(), rng = random.new(seed), tried = Map<Text, (Cab, Text)>()
+  names: List<Text> = ["ann", "bob", "cat"]
+  everyone = names + ["bystander"]
+  for name in everyone { game.join(edit tx, name) }
+
+  for _ in 0..100 {
+    for name in everyone { _ = game.crew.take_outbox(name) }
+    (name, cab) = (names[rng.below(3)], Cab.all[rng.below(3)])
+    match rng.below(12) {
+      0 => _ = game.answer_to(edit tx, name, "crane {cab.name}")
+      1 => _ = game.answer_to(edit tx, name, random_line(cab, edit rng))
+      2 => {
+        game.leave(edit tx, name)
+        game.join(edit tx, name)
+        tried.swap_remove(name)
+      }
+      3 => for _ in 0..rng.below(100) { game.tick(edit tx) }
+      4..=7 => {
+        line = random_line(cab, edit rng)
+        answer = game.answer_to(edit tx, name, "try {cab.name} {line}")
+        if answer.starts_with("If so") { tried[name] = (cab, line) }
+      }
+      else => {
+        expected = if tried.get(name) is some((tried_cab, line)) {
+          type_in_cab(game, name, tried_cab, line)
+        } else {
+          (Text("? Try some orders first, as in: try a to g3, level 3"), Text(""), game.night)
+        }
+
+        var seats = copy game.cabs
+        answer = game.answer_to(edit tx, name, "go")
+        expect (answer, game.crew.take_outbox("bystander").text, game.night) == expected
+        if not answer.starts_with("? ") {
+          tried.swap_remove(name)
+          _ = seats.take_controls(name, game.ticks)
+        }
+
+        expect game.cabs == seats
+      }
+    }
+  }
+}
+
+test "a trial is kept through a change of cab, other orders and the end of the night" {
+  var game = Game { night: Night([Arrival { due: 15, door: :north_west }]), gap: 48, seed: 1 }
+  var tx = Tx.for_test()
+  game.join(edit tx, "ann")
+  for line in ["try c raise", "crane c", "lower", "leave", "crane a"] {
+    game.run(edit tx, "ann", command.parse(line))
+  }
+
+  _ = game.finish_night(edit tx)
+  expect game.answer_to(edit tx, "ann", "go")
+    .starts_with("* ann: crane C will be at r9 level 6 east-west in 3s.\n")
+}
+
 test "a full site can all say their longest line at once, whatever its bytes, and drop nobody" {
   line = concat(["say ", List.filled(396, each(u8('z'), u8(0xff)))])
   var game = Game { night: Night([]), gap: 48, seed: 0 }, tx = Tx.for_test()

@@ -729,3 +729,47 @@ test "go can't drive a crane that someone else is working, until they've dozed o
     expect send("ann", "crane a\n") == "* ann takes crane A.\n"
   })
 }
+
+test "players who try and go at once each give their own line, once" with scenarios {
+  with_slow_server(() => {
+    clock_in(["ann", "bob", "cat"])
+    lines: List<(Text, Text)> = [("ann", "a raise"), ("bob", "b lower"), ("cat", "c wait 5")]
+    replies = simulate(only: [], () => {
+      tasks.map(lines, ((name, trial)) => send(name, "try {trial}\ngo\ngo\n"))
+    })
+
+    expect replies.all(reply => reply.count(no_trial) == 1)
+    expect send("ann", "look\n").lines().filter(line => line.starts_with("  orders: "))
+      == ["  orders: raise", "  orders: lower", "  orders: wait 5"]
+  })
+}
+
+test "of three players whose goes make a circle at once, one is refused" with scenarios {
+  with_slow_server(() => {
+    names: List<Text> = ["a", "b", "c"]
+    clock_in(names)
+    for i, name in names {
+      _ = send(name, "try {name} wait crane {names[(i + 1) % 3]}\n")
+    }
+
+    replies = simulate(only: [], () => tasks.map(names, name => send(name, "go\n")))
+    expect replies.count(reply => reply.contains(circle)) == 1
+  })
+}
+
+test "a go that races someone into the cab comes first or is refused" with scenarios {
+  with_slow_server(() => {
+    clock_in(["ann", "bob", "cat"])
+    _ = send("ann", "try a raise\n")
+    lines: List<(Text, Text)> = [("ann", "go\n"), ("bob", "crane a\n")]
+    replies = simulate(only: [], () => tasks.map(lines, ((name, line)) => send(name, line)))
+
+    given = if replies[0].contains("? Someone else is working crane A.\n") {
+      ""
+    } else {
+      "* ann: crane A will be at f5 level 6 east-west in 3s.\n"
+    }
+
+    expect receive("cat") == "{given}* bob takes crane A.\n"
+  })
+}
