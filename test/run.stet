@@ -43,6 +43,7 @@ fn play_on_a_full_site(port: net.Port) {
 }
 
 // Every crane has all the orders that it can hold, and everyone tries the longest line at once.
+// Then they all give it.
 fn plan_on_a_full_site(port: net.Port) {
   players = List.filled_by(max_players, i => clock_in(port, "player{i}"))
   orders = "wait rider" + ", wait clear".repeat(31)
@@ -55,6 +56,13 @@ fn plan_on_a_full_site(port: net.Port) {
   for player in players { player.add("{trial}\n".bytes) }
   for player in players {
     _ = read_until(player, "If so, crane B will still be waiting")
+  }
+
+  players[1].add("leave\n".bytes)
+  _ = read_until(players[1], "* player1 climbs down")
+  for player in players { player.add("go\n".bytes) }
+  for i, player in players {
+    _ = read_until(player, "* player{i}: crane B will still be waiting")
   }
 }
 
