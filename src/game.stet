@@ -32,6 +32,8 @@ pub type Game {
   claim every method except [tick] { @ticks == old @ticks }
   // Only a player's own command, or their going, changes who sits where.
   claim every pub method except [run, leave] { identical(@cabs, old @cabs) }
+  // Only a player's own command, or their going, changes what their `go` would give.
+  claim every pub method except [run, leave] { identical(@trials, old @trials) }
   // Only a command or a tick changes the night.
   claim every pub method except [run, tick] { @night == old @night }
 
@@ -59,6 +61,12 @@ pub fn Game.leave(edit self, edit tx: Tx, name: Str) {
     @cabs.operators.get(cab) == if sitting?.name == name { none } else { sitting }
   }
 
+  // The same goes for their trial.
+  claim @trials.get(name) is none
+  claim every other: Text {
+    other == name or @trials.get(other) == (old @trials).get(other)
+  }
+
   @cabs.leave(name)
   @trials.remove(name)
   @crew.remove(name)
@@ -67,6 +75,7 @@ pub fn Game.leave(edit self, edit tx: Tx, name: Str) {
 
 pub fn Game.run(edit self, edit tx: Tx, name: Str, request: Command) fails Refusal {
   spec seated = (old @cabs).operators
+  spec tried = (old @trials).get(name)
 
   // Whatever others type, an operator keeps their cab for 120 seconds after their last order.
   claim every cab, operator in seated {
@@ -75,14 +84,21 @@ pub fn Game.run(edit self, edit tx: Tx, name: Str, request: Command) fails Refus
     }
   }
 
-  // Those seconds start again on climbing in and at each order, and at nothing else.
+  // Nor can anyone else change their crane's orders in that time.
+  claim every cab: Cab {
+    if (old self).is_worked_by_another(name, cab) {
+      @night.cranes[Int(cab)] == (old @night).cranes[Int(cab)]
+    }
+  }
+
+  // Those seconds start again on climbing in and at each order or `go`, and at nothing else.
   claim every cab: Cab {
     is_mine = seated.get(cab)?.name == name
     at_work = Operator { name, last_active: @ticks }
     if succeeds {
       @cabs.operators.get(cab) == match request {
         :enter(wanted) if wanted == cab => at_work
-        :drive(_) if is_mine => at_work
+        :drive(_) | :go if is_mine => at_work
         :enter(_) | :climb_down if is_mine => none
         else => seated.get(cab)
       }
@@ -98,10 +114,17 @@ pub fn Game.run(edit self, edit tx: Tx, name: Str, request: Command) fails Refus
   // A command changes nothing in the night but the cranes' orders.
   claim @night.is_same_but_for_cranes(old @night)
 
-  // A player's valid orders go to the crane that they sit in. No command touches any other.
+  // A player's valid orders go to the crane that they sit in, and a `go` gives their trial's to the
+  // crane that it named. No command touches any other.
   claim every cab: Cab {
     (was, crane) = ((old @night).cranes[Int(cab)], @night.cranes[Int(cab)])
-    if request is :drive(plan) and seated.get(cab)?.name == name {
+    given: Plan? = match request {
+      :drive(plan) if seated.get(cab)?.name == name => plan
+      :go if tried?.cab == cab and not (old self).is_worked_by_another(name, cab) => tried?.plan
+      else => none
+    }
+
+    if given is some(plan) {
       wanted = if plan.stops_first { plan.orders } else { was.orders + plan.orders }
       if succeeds {
         crane.orders == wanted
@@ -113,8 +136,31 @@ pub fn Game.run(edit self, edit tx: Tx, name: Str, request: Command) fails Refus
     }
   }
 
-  // A trial changes nothing in the game, and nobody else hears of it.
-  claim if request is :trial(_, _) { identical(self, Game { ..old self, crew: @crew }) }
+  // A `go` needs a trial, on a crane that nobody else is working. If it's refused, nothing changes.
+  claim if request is :go {
+    if succeeds {
+      tried is some(trial) and not (old self).is_worked_by_another(name, trial.cab)
+    } else {
+      identical(self, old self)
+    }
+  }
+
+  // A player's latest accepted trial is kept until a `go` uses it, and nobody else's is touched.
+  claim match request {
+    :trial(cab, plan) if succeeds => @trials.get(name) == Trial { cab, plan }
+    :go if succeeds => @trials.get(name) is none
+    else => @trials.get(name) == tried
+  }
+
+  claim every other: Text {
+    other == name or @trials.get(other) == (old @trials).get(other)
+  }
+
+  // A trial changes nothing else in the game, and nobody else hears of it.
+  claim if request is :trial(_, _) {
+    identical(self, Game { ..old self, crew: @crew, trials: @trials })
+  }
+
   claim before Crew.tell(_, _, hearer, _) { request is not :trial(_, _) or hearer == name }
 
   match request {
@@ -129,6 +175,12 @@ pub fn Game.run(edit self, edit tx: Tx, name: Str, request: Command) fails Refus
     :say(message) => @crew.tell_everyone(edit tx, "<{name}> {message}")
     :quit => @crew.say_goodbye(edit tx, name)
   }
+}
+
+spec fn Game.is_worked_by_another(self, name: Str, cab: Cab) -> Bool {
+  @cabs.operators.get(cab) is some(operator)
+    and operator.name != name
+    and @ticks < operator.last_active + 120
 }
 
 fn Game.look(edit self, edit tx: Tx, name: Str) {
