@@ -36,16 +36,14 @@ Try the plan before you take a cab, while time stands still. A trial changes not
       Mo, due at a3 level 3 in 15s: FALLS off e3 in 30s
       Otto, due at w3 level 5 in 111s: boards C in 126s, reaches the bed at l3 in 144s
 
-That gets Otto to bed, so give the orders:
+That gets Otto to bed, so type `go`, which gives crane C the orders that you just tried:
 
-    crane c
-    * ann takes crane C.
-    to q3, wait rider, lower 2
+    go
     * ann: crane C will be at q3 level 3 east-west in 132s.
       Mo, due at a3 level 3 in 15s: FALLS off e3 in 30s
       Otto, due at w3 level 5 in 111s: boards C in 126s, reaches the bed at l3 in 144s
 
-The crane will see to it without you, so you can go and bridge Mo's gap. A minute later, Enter shows what C has left to do:
+You're still in no cab, so time still stands still. Take crane A, which starts the clock, and bridge Mo's gap. Crane C will see to Otto without you. A minute later, Enter shows what C has left to do:
 
       will be at q3 level 3 east-west in 72s
       orders: wait rider, lower 2
@@ -57,6 +55,7 @@ For the last two doors, try two cranes' girders end to end, and a turn with the 
 - A crane's orders queue up: `swing left 2`, `extend`, `retract`, `raise`, `lower 2`, `turn right`, `to g3`, `level 3`, `wait 5` and `drop`. `stop` forgets them.
 - A cue holds back the orders behind it: `wait rider` until a sleeper is on your girder, `wait clear` until nobody is, and `wait crane b` until B has no orders left. Cranes can't wait for each other in a circle.
 - `try a to g3, level 3` shows the reply that crane A's operator would get for those orders. Anyone can try any crane.
+- `go` gives the orders of your latest trial to the crane that it named, once. It works from any cab or none, and leaves you where you are. It's refused while someone else is working that crane.
 - If your orders change another crane's forecast, they still stand, and everyone is told: `! That changes crane C: it will STOP short of…`
 - Lowering is slow and silent. A `drop` is instant, but its bang makes nearby sleepers restless, and a second bang wakes them.
 - Enter shows the site, and `watch` shows it at every footstep. `say` talks to the crew, and `help` explains the rest.
@@ -81,8 +80,11 @@ Proved, of each second of a night:
 - Those walking, in bed and in the net add up to those who came, and nobody is out twice. A sleeper who steps off the site is in bed if a bed was ahead, and in the net if not. The score goes up by just the fates that the night reports, and dawn leaves nobody out.
 
 Proved, of the players:
-- Nobody sits in two cabs. While you stay connected, whatever others type and whoever comes or goes, you keep yours for 120 game seconds after you climbed in or last gave an order. After that, anyone may have it.
-- Your valid orders are queued on the crane that you sit in. They're refused only if they're too many, are out of reach or would make a circle. No command touches any other crane, or anything else in the night.
+- Nobody sits in two cabs. While you stay connected, whatever others type and whoever comes or goes, you keep yours for 120 game seconds after you climbed in or last gave an order. Nobody else can change your crane's orders in that time, even with `go`. After that, anyone may have it.
+- Your valid orders are queued on the crane that you sit in. They're refused only if they're too many, are out of reach or would make a circle. Apart from `go`, no command touches any other crane, and none touches anything else in the night.
+- An accepted `go` gives just the orders of your latest accepted trial, with any `stop`, to the crane that it named, and uses the trial up. It moves nobody, and restarts your 120 seconds if you're in a cab, and nobody else's.
+- A `go` is refused only if you have no trial, someone else is working that crane, or the orders would be refused there. It then changes nothing.
+- Your trial is kept until you make another, use it or leave the site. Nothing that anyone else does changes it, and nor does a tick or a new night.
 - A trial changes nothing in the night, the cabs or anyone's 120 seconds, and nobody else is told of it.
 - The message that's read from a `say` is never longer than the line that was typed.
 - A tick moves the cabs' clock and the night on by one second, or by none if every cab is empty. Nothing else moves them.
@@ -91,13 +93,14 @@ Checked as it runs: that the building's plan has nothing inside anything else, a
 
 Only tested:
 - That nothing panics or loops forever. The proofs cover the calls that return, and a panic in a tick would end the server.
-- That a flood of chat doesn't disconnect you, as long as you read as fast as it comes. A full site can send about 250 KB a second.
+- That a flood of chat doesn't disconnect you, as long as you read as fast as it comes. A full site's chat can send about 250 KB a second. Measured by hand, its trials and `go`s can send about twice that.
 - The shapes of sweeps, and how distances and turns are measured. These are compared with a separate model made of cubes.
 - The cranes' timing and routes, where a drop ends, when sleepers are due, which door they take, and who steps first. Whole nights, with crowds out and all three cranes at work, are compared with a separate model at every second.
 - That the projected footsteps come true. They're compared with the real night and with that model.
 - That a trial gets just the reply or refusal that its orders would. The two are compared all through random nights.
+- That a `go` gets just the reply or refusal that its orders would get in that crane, and that everyone else hears the same. Those are compared through random play too.
 - What a reply foretells: how a crane ends, its bang, its later riders, and the warnings about other cranes.
-- That a line is read as the right command and run under its sender's name, that a refused one changes nothing, and that ticks come as often as `--tick` says.
+- That a line is read as the right command and run under its sender's name, that a refused one changes nothing, that a trial is forgotten however its connection ends, and that ticks come as often as `--tick` says.
 - The pace of later nights, the map, the messages and the connections, including their limits, races between players and a full site of 256.
 
 ## The code
