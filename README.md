@@ -84,7 +84,7 @@ Proved, of the players:
 - Your valid orders are queued on the crane that you sit in. They're refused only if they're too many, are out of reach or would make a circle. Apart from `go`, no command touches any other crane, and none touches anything else in the night.
 - An accepted `go` gives just the orders of your latest accepted trial, with any `stop`, to the crane that it named, and uses the trial up. It moves nobody, and restarts your 120 seconds if you're in a cab, and nobody else's.
 - A `go` is refused only if you have no trial, someone else is working that crane, or the orders would be refused there. It then changes nothing.
-- Your trial is kept until you make another, use it or leave the site. Nothing that anyone else does changes it, and nor does a tick or a new night.
+- Your trial is kept until you make another, use it or disconnect. Nothing that anyone else does changes it, and nor does a tick or a new night.
 - A trial changes nothing in the night, the cabs or anyone's 120 seconds, and nobody else is told of it.
 - The message that's read from a `say` is never longer than the line that was typed.
 - A tick moves the cabs' clock and the night on by one second, or by none if every cab is empty. Nothing else moves them.
