@@ -67,27 +67,30 @@ NOTES.md has the finer rules.
 Proved, of the site:
 - No girder or cable is ever inside another girder, a column, a mast or a bed. Every sleeper stands on a girder, and is never inside any of those four or on the same spot as another sleeper.
 - A load moves only if the space that it, its cable and its riders sweep is free. Otherwise nothing moves.
-- A sleeper's step goes one square straight ahead on the same level, or turns them right because something is there, or takes them off the site. They go on whenever there's room and their own girder is ahead, or one whose end meets its end, and never otherwise. They fall only if no girder or bed is ahead.
+- At each step, a sleeper walks one square straight ahead, turns right because something is in the way, gets into a bed or falls. They fall only if no girder or bed is ahead on their own level.
+- A sleeper walks ahead exactly when there's room, and either their own girder goes on or its end meets the end of another on the same level.
 - When a load moves, its riders keep their spots on it and turn with it. No other girder or sleeper moves.
 
 Proved, of each second of a night:
-- Each crane works once, from A to C. Its hook goes one square at most, and only to a square in its reach. A crane that's stopped or has no orders moves nothing.
+- Each crane works once, from A to C. Its hook goes sideways by one square at most, and only to a square in its reach. A crane with no orders moves nothing. Nor does one that's blocked, which forgets all its orders.
 - A crane gets past a cue only if that's met as its turn starts, with the orders before it done. It then works on the next order in that same turn. At a cue that isn't met, it does nothing.
 - Cranes never wait for each other in a circle, counting every `wait crane` that's queued.
-- Then, in every third second and in no other, each sleeper who's out takes exactly one step.
+- In every third second and in no other, each sleeper who's out takes exactly one step, after the cranes have worked.
 - Until dawn, nobody is kept indoors when they're next and due, unless every doorway is blocked.
-- A load that comes down more than a level makes a bang. Everyone in its range hears that once, and nobody else does. It wakes those who are restless, and makes the others restless for 30 seconds without moving or turning them.
-- Those walking, in bed and in the net add up to those who came, and nobody is out twice. A sleeper who steps off the site is in bed if a bed was ahead, and in the net if not. The score goes up by just the fates that the night reports, and dawn leaves nobody out.
+- A load that comes down two levels or more in one second makes a bang. A `drop` of one level bangs too, but that's only tested.
+- Every sleeper in a bang's range hears it once, and no other does. It wakes those who are restless, and makes the others restless for 30 seconds without moving or turning them.
+- Those walking, in bed and in the net add up to those who came, and nobody is out twice. A sleeper who steps off the girders is in bed if a bed was ahead on their level, and in the net if not. The score goes up by one for each sleeper who's reported in bed or in the net, and dawn leaves nobody out.
 
 Proved, of the players:
-- Nobody sits in two cabs. While you stay connected, whatever others type and whoever comes or goes, you keep yours for 120 game seconds after you climbed in or last gave an order. Nobody else can change your crane's orders in that time, even with `go`. After that, anyone may have it.
-- Your valid orders are queued on the crane that you sit in. They're refused only if they're too many, are out of reach or would make a circle. Apart from `go`, no command touches any other crane, and none touches anything else in the night.
-- An accepted `go` gives just the orders of your latest accepted trial, with any `stop`, to the crane that it named, and uses the trial up. It moves nobody, and restarts your 120 seconds if you're in a cab, and nobody else's.
+- Nobody sits in two cabs. While you stay connected, whatever others type and whoever comes or goes, you keep yours for 120 game seconds after you climbed in or last gave an order. After that, anyone may take it.
+- In those 120 seconds, nobody else can give your crane an order or a `stop`, even with `go`. They can still block it with another crane, and it then forgets its orders.
+- Your valid orders are queued on the crane that you sit in. They're refused only if they're too many, are out of reach or would make a circle. Only `go` can give orders to another crane. No command changes anything in the night but the cranes' orders.
+- An accepted `go` gives just the orders of your latest accepted trial, with any `stop`, to the crane that it named, and uses the trial up. It doesn't change who sits where. If you're in a cab, it restarts your 120 seconds, and it never restarts anyone else's.
 - A `go` is refused only if you have no trial, someone else is working that crane, or the orders would be refused there. It then changes nothing.
 - Your trial is kept until you make another, use it or disconnect. Nothing that anyone else does changes it, and nor does a tick or a new night.
 - A trial changes nothing in the night, the cabs or anyone's 120 seconds, and nobody else is told of it.
-- The message that's read from a `say` is never longer than the line that was typed.
-- A tick moves the cabs' clock and the night on by one second, or by none if every cab is empty. Nothing else moves them.
+- The text of a `say`, not counting the name in front, is never longer than the line that was typed.
+- Each tick of the clock moves the night, and everyone's 120 seconds, on by one second, unless every cab is empty. Nothing else makes time pass.
 
 Checked as it runs: that the building's plan has nothing inside anything else, as each night begins.
 
