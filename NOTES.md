@@ -1,9 +1,5 @@
 # Notes
 
-## Open questions about the spec
-These were decided here. The owner may want them otherwise.
-- **May `go` give orders to a crane that someone else is working?** No. The ticket says that it works "from any cab or none", but rule 7 outranks that. It gets `? Someone else is working crane A.`, and the trial is kept. Once that operator's 120 seconds are up, `go` is accepted. They keep their seat, and their seconds don't start again.
-
 ## Rules that must always hold
 1. Nothing ever hits anything: a crane stops before its girder, its cable or its rider would touch steel, a cable or a sleeper.
 2. A sleeper walks straight ahead, and turns only at a bump.
@@ -38,7 +34,7 @@ These were decided here. The owner may want them otherwise.
 - A line is refused if it would have a crane wait for itself, directly or through others, counting every `wait crane` that would then be queued anywhere. That reason is given ahead of too many orders or a square out of reach.
 - A crane's forecast says that it will still be waiting if the night will end with a cue first in its queue. However it ends, it adds the BANG of the first drop that will land tonight with orders behind it.
 - Everyone is told when a line changes the words of another crane's forecast, from A to C, straight after the line's own forecast. A crane that "will be busy for the rest of the night" either way gets no `!` line, even if it's now held up.
-- `go` has to be alone on its line. It's answered as its orders would be if they were typed in that crane now, so it may be refused though the trial wasn't. Someone else's working the crane is the reason that's given first.
+- `go` has to be alone on its line. It's answered as its orders would be if they were typed in that crane now, so it may be refused though the trial wasn't. Someone else's working the crane is the reason that's given first. Once that operator's 120 seconds are up, `go` is accepted. They keep their seat, and their seconds don't start again.
 - A player's latest trial is kept, even into the next night, until they make another, use it or disconnect. A refused trial doesn't replace it, and a refused `go` changes nothing.
 - The board, the map and the fall warnings cover the sleepers who are out and the next to come. A reply to orders adds each later one who will board that crane while it has orders, soonest to end first. A crane that ends in the second that they board has none by then. A sleeper's line names the first crane that they'll board, which may be another.
 - A drop ends where an end of the load meets a girder or a bed, or just above whatever is beneath, and the crane's other orders go on. It's heard 2 squares from the hook, and 2 more for each level fallen, at any height. A sleeper stays restless for 30 seconds.
