@@ -160,6 +160,17 @@ test "every line takes 20 ms and 1 ms a byte, whoever sends it" (size: LineSize)
   })
 }
 
+test "an accepted name is welcomed at once, and holds back the next line" with scenarios {
+  with_server(() => {
+    welcome = send("ann", "{"ann".pad_end(400)}\nsay hi\n")
+    expect welcome.contains("Dawn in 360s.") and welcome.ends_with("* ann clocks in.\n")
+
+    // Each of these listens for 100 ms more than it's asked to.
+    expect write_bytes("ann", "", 190ms).bytes() == ""
+    expect receive("ann") == "<ann> hi\n"
+  })
+}
+
 test "news doesn't let a player's lines through any faster" with scenarios {
   with_server(() => {
     clock_in(["ann", "bob"])

@@ -12,6 +12,7 @@ fn main() {
   with_server(play_on_a_full_site)
   with_server(plan_on_a_full_site)
   with_server(play_through_hang_ups)
+  with_server(come_and_go)
 }
 
 fn with_server(play: fn(net.Port) fails error.Error) {
@@ -86,6 +87,22 @@ fn play_through_hang_ups(port: net.Port) {
   max_shouts = max_players * ((Clock.monotonic() - began).ms() / 400 + 1)
   heard = read_until(player, "Mo curls up in the bed at l3.")
   if not 1 <= heard.count("<x") <= max_shouts { panic("the shouts weren't paced") }
+}
+
+// A stranger gives a name and quits, or closes their sending side, one connection after another.
+fn come_and_go(port: net.Port) {
+  for says_quit in [true, false] {
+    began = Clock.monotonic()
+    for _ in 0..100 {
+      stranger = net.connect("127.0.0.1", port)
+      stranger.add("{"x".repeat(16)}\n".bytes)
+      if says_quit { stranger.add("quit\n".bytes) } else { Net.shutdown(stranger) }
+      _ = read_until(stranger, "clocks in.")
+      while stranger.next() is not none {}
+    }
+
+    if Clock.monotonic() - began < 3s { panic("the names weren't paced") }
+  }
 }
 
 fn clock_in(port: net.Port, name: Str) -> net.Conn {
