@@ -171,6 +171,49 @@ test "an accepted name is welcomed at once, and holds back the next line" with s
   })
 }
 
+type Ending = quits | hangs_up | overruns
+
+// The sizes of a visitor's lines: refused names, an accepted one, and others after it.
+data Visit { refused: List<LineSize>, name: LineSize, others: List<LineSize> }
+  where refused.size <= 3 and others.size <= 5
+
+fn Visit.lines(self) -> List<Text> {
+  names: List<Text> = ["a b", "ann"]
+  others: List<Text> = ["say hi", "nonsense", "crane b", "raise", "try a drop"]
+  List.filled_by(@refused.size, i => names[i % 2].pad_end(@refused[i]))
+    + ["bob".pad_end(@name)]
+    + List.filled_by(@others.size, i => others[i].pad_end(@others[i]))
+}
+
+test "a visit lasts for all its lines' pauses, however it ends" (visit: Visit, last: LineSize)
+    with scenarios {
+  ending = each(Ending.all)
+  lines = visit.lines() + [
+    match ending {
+      :quits => "quit".pad_end(last)
+      :hangs_up => "say bye".pad_end(last)
+      :overruns => "z".repeat(401)
+    },
+  ]
+
+  with_server(() => {
+    clock_in(["ann"])
+    since = checkpoint()
+    _ = write_bytes_until("bob", "{lines.join("\n")}\n", 1m, reply => {
+      if ending is :hangs_up { reply.bytes().contains("<bob> bye") } else { reply.is_closed() }
+    })
+
+    if ending is :hangs_up {
+      close("bob")
+      _ = write_bytes_until("ann", "", 1m, reply => reply.bytes().contains("* bob clocks out."))
+    }
+
+    // The scene adds up to 300 ms, as it connects and listens for more.
+    pauses = lines.sum(line => 20 + min(line.size, 400))
+    expect pauses <= checkpoint().at - since.at <= pauses + 300
+  })
+}
+
 test "news doesn't let a player's lines through any faster" with scenarios {
   with_server(() => {
     clock_in(["ann", "bob"])
