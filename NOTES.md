@@ -16,6 +16,7 @@
 13. Cranes never wait for each other in a circle.
 14. An accepted `go` gives just the line that I last tried, once, to the crane that I tried it on.
 15. Nobody else's trial changes what my `go` gives.
+16. Every line that a connection sends is paced, whatever it says and however the connection ends.
 
 ## Other rules that a player would notice
 - A hook reaches the squares that are 2 to 5 from its mast, counting a diagonal as one. Levels go from 1 to 7, and a load has to stay on the map.
@@ -44,4 +45,5 @@
 - The night is kept, paused, when everyone has gone.
 - A name is 1 to 16 letters or digits, shown in lower case, and has to be given within a minute of connecting, however many tries that takes.
 - A line that isn't UTF-8, or has a control character in it, is refused.
-- The site holds 256 connections. It has no limit for each address. A line over 400 bytes, counting any `try` before its orders, ends its connection, and so does not reading for a minute or falling 256 KB behind. Each connection's lines, including tries at a name, are paced to about 1 KB a second. That never delays what it's sent, and one that hangs up keeps its place until its last line's pause is over.
+- The site holds 256 connections. It has no limit for each address. A line over 400 bytes, counting any `try` before its orders, ends its connection, and so does not reading for a minute or falling 256 KB behind.
+- A line's pause is 20 ms, and 1 ms for each byte up to 400, so a connection sends about 1 KB a second. That goes for names and `quit` too. It never delays what the connection is sent. One that ends keeps its place until its last line's pause is over. If it hung up, it keeps its name and cab until then as well.

@@ -214,6 +214,27 @@ test "a visit lasts for all its lines' pauses, however it ends" (visit: Visit, l
   })
 }
 
+test "a quit's pause holds back nothing but the close" with scenarios {
+  with_server(() => {
+    clock_in(["ann", "bob"])
+    reply = write_bytes("bob", "{"quit".pad_end(400)}\n", 200ms)
+    expect reply.bytes() == "Good night.\n" and not reply.is_closed()
+    expect receive("ann") == "* bob clocks out.\n"
+  })
+}
+
+test "a name is held through its pause, even if news finds that its player has hung up"
+    with scenarios {
+  with_server(() => {
+    clock_in(["ann"])
+    _ = send("bob", "{"bob".pad_end(400)}\n")
+    close("bob")
+    expect send("ann", "say one\nsay two\n") == "* bob clocks in.\n<ann> one\n<ann> two\n"
+    wait(400ms)
+    expect receive("ann") == "* bob clocks out.\n"
+  })
+}
+
 test "news doesn't let a player's lines through any faster" with scenarios {
   with_server(() => {
     clock_in(["ann", "bob"])

@@ -10,9 +10,6 @@ import ./game { Shared }
 const max_line_size = 400
 const time_to_give_name = 1m  // in all, since the listener's own timeout starts again at each byte
 
-// Far faster than anyone types, but it keeps one client from flooding the others' outboxes.
-fn pause_after(line: [u8]) -> Duration { 20ms + 1ms * line.size }
-
 pub const options: listener.Options = listener.Options {
   max_connections: 256,  // Everything that one player says goes to all of them.
   shutdown_timeout: 4s,
@@ -28,11 +25,24 @@ fn leave(name: Str) {
   shared_state.change(Shared, (state, tx) => state.leave(edit tx, name))
 }
 
+// The time after a line in which nothing more is read. Dropping it waits for the rest, so a client
+// can't get around it by ending the connection and making another.
+unique type Pause { end: MonotonicTime } cleanup wait_out(end)
+
+// Far faster than anyone types, but it keeps one client from flooding the others' outboxes.
+fn pause_after(line_size: Size) -> Pause {
+  Pause { end: Clock.monotonic() + 20ms + 1ms * line_size }
+}
+
+fn wait_out(end: MonotonicTime) { _ = tasks.sleep(end - Clock.monotonic()) }
+
 pub fn handle_connection(edit connection: listener.Connection) {
   connection.send("DON'T WAKE THE SLEEPWALKER\n")
-  player = tasks.limit_waits(time_to_give_name, () => clock_in(edit connection))
+
+  // The pause is dropped first, so one who hangs up can't come back under that name any sooner.
+  var (player, pause) = tasks.limit_waits(time_to_give_name, () => clock_in(edit connection))
   connection.idle_timeout = forever  // A player may only watch. TCP keepalive drops a dead one.
-  while deliver(edit connection, player.name) {
+  while deliver_until(edit connection, player.name, pause.end) {
     connection.mark_idle()
     line = connection.read_line_or(
       max_line_size,
@@ -40,16 +50,13 @@ pub fn handle_connection(edit connection: listener.Connection) {
       () => has_output(player.name),
     ) else continue
 
+    pause = pause_after(line.size)
     run_line(player.name, line)
-    resume_at = Clock.monotonic() + pause_after(line)
-    is_open = deliver_until(edit connection, player.name, resume_at) catch reason {
-      // If hanging up cut the pause short, a client could get around it by connecting again.
-      _ = tasks.sleep(resume_at - Clock.monotonic())
-      fail reason
-    }
-
-    if not is_open { return }
   }
+
+  // One who's told goodbye hears it, and frees their name and cab, without waiting for the pause.
+  _ = take player
+  connection.flush()
 }
 
 // Reads nothing for a while, but goes on sending, or a player who reads everything could still be
@@ -77,21 +84,24 @@ fn deliver(edit connection: listener.Connection, name: Str) -> Bool {
   not delivery.is_last
 }
 
-fn clock_in(edit connection: listener.Connection) -> Player {
+fn clock_in(edit connection: listener.Connection) -> (Player, Pause) {
   prompt = "What's your name?\n"
   connection.send(prompt)
   connection.mark_idle()
   loop {
     line = connection.read_line(max_line_size)
-    return join(line) catch refusal {
+    pause = pause_after(line.size)
+    player = join(line) catch refusal {
       connection.send("? {refusal.reason}\n{prompt}")
       connection.flush()
       connection.mark_idle()
 
       // The time to give a name may run out here, with more lines waiting to be read.
-      if tasks.sleep(pause_after(line)) is not :woke { fail listener.EndReason.idle }
+      if tasks.sleep(pause.end - Clock.monotonic()) is not :woke { fail listener.EndReason.idle }
       continue
     }
+
+    return (player, pause)
   }
 }
 
@@ -115,7 +125,11 @@ pub fn send_goodbye(socket: net.Conn, reason: listener.EndReason) {
   match reason {
     :full => _ = Net.write(socket, "The site is full. Try again later.\n")
     :draining => _ = Net.write(socket, "The site is closing. Good night.\n")
-    :too_long => _ = Net.write(socket, "That line is too long. Goodbye.\n")
+    :too_long => {
+      pause = pause_after(max_line_size)
+      _ = Net.write(socket, "That line is too long. Goodbye.\n")
+      _ = take pause
+    }
     :idle | :stopped(_) | :closed | :aborted => {}
   }
 }

@@ -67,26 +67,40 @@ fn plan_on_a_full_site(port: net.Port) {
   }
 }
 
-// While ann's longest line is being paced, a stranger shouts and resets the connection, over and
+// While ann's longest line is being paced, strangers shout and reset their connections, over and
 // over. A scene can't reset one.
 fn play_through_hang_ups(port: net.Port) {
   player = clock_in(port, "ann")
   player.add("crane a\nto g3, level 3\nsay {"a".repeat(396)}\n".bytes)
   _ = read_until(player, "<ann>")
 
+  // Two gangs take turns, so that each one's news finds the other's connections gone.
   began = Clock.monotonic()
-  for i in 0..1000 {
+  for turn in 0..16 {
+    shout_and_reset(port, List.filled_by(64, i => "x{turn % 2}x{i}"))
+  }
+
+  // Hanging up is no way around the pace, so each name shouts once in 400 ms at most.
+  max_shouts = 128 * ((Clock.monotonic() - began).ms() / 400 + 1)
+  heard = read_until(player, "Mo curls up in the bed at l3.")
+  if not 128 <= heard.count("<x") <= max_shouts { panic("the shouts weren't paced") }
+}
+
+// They wait to hear their shouts, since a reset during a name's pause would leave those unread.
+fn shout_and_reset(port: net.Port, names: [Text]) {
+  var strangers = List<(Text, net.Conn)>()
+  for name in names {
     stranger = net.connect("127.0.0.1", port)
     if stranger.next() is some(greeting) and not greeting.contains("The site is full.") {
       _ = Net.reset_on_close(stranger)
-      stranger.add("x{i}\nsay {"z".repeat(396)}\n".bytes)
+      stranger.add("{name}\nsay {"z".repeat(396)}\n".bytes)
+      strangers.push((name, stranger))
     }
   }
 
-  // Hanging up is no way around the pace, so each place on the site shouts once in 400 ms at most.
-  max_shouts = max_players * ((Clock.monotonic() - began).ms() / 400 + 1)
-  heard = read_until(player, "Mo curls up in the bed at l3.")
-  if not 1 <= heard.count("<x") <= max_shouts { panic("the shouts weren't paced") }
+  for (name, stranger) in strangers {
+    _ = read_until_any(stranger, ["<{name}>", "That name is taken."])
+  }
 }
 
 // A stranger gives a name and quits, or closes their sending side, one connection after another.
@@ -112,9 +126,11 @@ fn clock_in(port: net.Port, name: Str) -> net.Conn {
   client
 }
 
-fn read_until(client: net.Conn, wanted: Str) -> Text {
+fn read_until(client: net.Conn, wanted: Str) -> Text { read_until_any(client, [wanted]) }
+
+fn read_until_any(client: net.Conn, wanted: [Str]) -> Text {
   var heard = List<u8>()
-  while not heard.contains(wanted) {
+  while not wanted.any(text => heard.contains(text)) {
     heard.extend(client.next() else panic("the server hung up before it said {wanted}"))
   }
 
