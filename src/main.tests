@@ -848,3 +848,60 @@ test "a go that races someone into the cab comes first or is refused" with scena
     expect receive("cat") == "{given}* bob takes crane A.\n"
   })
 }
+
+test "everyone is warned when a teammate's orders spoil a later sleeper's ride" with scenarios {
+  news = """
+    crane B will be at n3 level 4 east-west in 28s.
+    ! Otto, due at w3 level 5 in 111s: boards C in 126s, FALLS off p3 in 138s
+
+    """
+  with_slow_server(() => {
+    fill_cabs([("c", "to q3, wait rider, lower 2")])
+    expect send("b", "try b wait 20, to n3, level 4\n") == "If so, {news}{mo_falls}\n"
+    expect receive("c") == ""
+    expect send("b", "go\n") == "* b: {news}{mo_falls}\n"
+    expect receive("c") == "* b: {news}"
+
+    // Otto was already going to fall.
+    expect not send("b", "raise\n").contains("!")
+    expect receive("c") == "* b: crane B will be at n3 level 5 east-west in 31s.\n"
+  })
+}
+
+test "everyone is warned when a ride is blocked, or called off" with scenarios {
+  blocked = """
+    * bob: crane B will be at o7 level 5 east-west in 5s.
+    ! That changes crane C: it will STOP short of B's girder, at p8 level 5 east-west in 34s.
+    """
+  (name, other, line, news) = each(
+    ("bob", "ann", "go", blocked),
+    ("ann", "bob", "stop", "* ann: crane C is still, at r9 level 5 east-west."),
+  )
+  otto_falls = "! Otto, due at w3 level 5 in 111s: FALLS off s3 in 126s"
+  with_slow_server(() => {
+    clock_in(["ann", "bob"])
+    _ = send("ann", "crane c\nwait 30, to q3, wait rider, lower 2\n")
+    _ = send("bob", "try b to o7\n")
+    expect send(name, "{line}\n") == "{news}\n{otto_falls}\n{mo_falls}\n"
+    expect receive(other) == "{news}\n{otto_falls}\n"
+  })
+}
+
+test "everyone is warned when a late order makes a sleeper fall within 9 seconds" with scenarios {
+  (bridge, late) =
+    each(("to g3, level 3", "raise"), ("to g3, level 3, wait rider, raise", "stop, raise"))
+  news = """
+    * bob: crane A will be at g3 level 4 east-west in 3s.
+    ! Mo, at d3 level 3 going east: FALLS off e3 in 9s
+
+    """
+  with_slow_server(() => {
+    clock_in(["ann", "bob"])
+    _ = send("ann", "try a {bridge}\ngo\ncrane b\n")
+    wait_ticks(24)
+    expect seconds_to_dawn("ann") == 360 - 24
+    _ = send("bob", "try a {late}\n")
+    expect send("bob", "go\n") == "{news}  Pia, due at d13 level 4 in 39s: FALLS off d9 in 54s\n"
+    expect receive("ann") == news
+  })
+}
