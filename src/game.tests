@@ -1,6 +1,6 @@
 import random
 import ./helpers { random_orders }
-import ./night { Arrival }
+import ./night { Arrival, Fate }
 
 // Returns what ann is told in the night's last second.
 fn Game.finish_night(edit self, edit tx: Tx) -> Text {
@@ -151,6 +151,109 @@ test "a go is answered just as its line would be in that crane now" (seed: u32, 
       }
     }
   }
+}
+
+// What becomes of a sleeper if no more orders are given.
+data Ending { id: Size, fate: Fate, ticks: Int, is_covered: Bool }
+
+// This plays the night out, and doesn't use the forecast. They come soonest first.
+fn endings(present: Night) -> List<Ending> {
+  var future = present, riders = Set<Size>(), found = List<Ending>()
+  while not future.is_over() {
+    for event in future.tick() {
+      if event is :boards(id, cab) and not future.cranes[Int(cab)].orders.is_empty() {
+        riders.add(id)
+      }
+
+      if event is :leaves(id, fate, _) {
+        is_covered = id <= present.arrived or riders.has(id)
+        found.push(Ending { id, fate, ticks: future.now - present.now, is_covered })
+      }
+    }
+  }
+
+  found
+}
+
+table verb_for(fate: Fate) -> Str {
+  :in_bed      => "reaches the bed"
+  :fell        => "FALLS"
+  :woken       => "WOKEN"
+  :out_at_dawn => "STILL OUT"
+}
+
+// What a line has done to one sleeper. If the crew has to be warned, it starts with a !.
+fn harm_done(was: Ending, now: Ending) -> Str {
+  loses_bed = was.fate is :in_bed and now.fate is not :in_bed
+  if not was.is_covered {
+    return if loses_bed { "isn't covered" } else { "none" }
+  }
+
+  if now.fate is :fell and now.ticks <= 9 {
+    if was.fate is :fell and was.ticks <= 9 { return "was already about to fall" }
+    return if loses_bed { "! falls soon, and loses a bed" } else { "! falls soon" }
+  }
+
+  if not loses_bed { return "none" }
+  if now.fate is :fell { "! loses a bed" } else { "! loses a bed without a fall" }
+}
+
+// Random orders alone seldom get anyone to bed.
+const helpful_lines: List<(Cab, Text)> = [
+  (:a, "stop, level 5, to g3, level 3"),
+  (:a, "stop, level 5, to g3, level 3, wait 99, wait 99"),
+  (:a, "stop, level 5, to g3, level 3, wait rider, raise"),
+  (:a, "stop, level 5, to g3, level 3, wait rider, raise, drop, raise, drop"),
+  (:c, "stop, level 5, to q3, wait rider, lower 2"),
+]
+
+// Gives lines all through a night, and checks who is warned. Returns the harms that came up.
+fn check_warnings(seed: u32, gap: Gap) -> Set<Text> {
+  var game = Game { night: Night(night.schedule(seed, gap)), gap, seed }
+  var tx = Tx.for_test(), rng = random.new(seed), harms = Set<Text>()
+  for name in ["ann", "bob"] { game.join(edit tx, name) }
+
+  while not game.night.is_over() {
+    any_cab = Cab.all[rng.below(3)]
+    (cab, line) = helpful_lines.get(rng.below(10)) else (any_cab, random_line(any_cab, edit rng))
+    _ = game.answer_to(edit tx, "ann", "crane {cab.name}")
+    _ = game.crew.take_outbox("bob")
+    before = endings(game.night)
+    answer = game.answer_to(edit tx, "ann", line)
+
+    var warned = List<Ending>()
+    for now in endings(game.night) {
+      was = before.first_where(one => one.id == now.id) else panic("they weren't going to come")
+      harms.add(harm_done(was, now))
+      if harm_done(was, now).starts_with("!") { warned.push(now) }
+    }
+
+    // The warnings end what everyone hears, and ann's own lines don't repeat them.
+    heard = game.crew.take_outbox("bob").text
+    warnings = heard.lines().filter(text => not text.contains("crane "))
+    expect warnings.size == warned.size and heard.lines().last_items(warned.size) == warnings
+    expect answer.starts_with(heard)
+    for i, now in warned {
+      name = words.sleeper_name(now.id)
+      expect warnings[i].starts_with("! {name}, ") and not answer.contains("  {name}, ")
+      expect warnings[i].contains(verb_for(now.fate)) and warnings[i].ends_with(" in {now.ticks}s")
+    }
+
+    if warned.size > 1 { harms.add("several at once") }
+    for _ in 0..rng.below(12) { _ = game.night.tick() }
+  }
+
+  harms
+}
+
+test "everyone is warned of just the covered sleepers that a line harms" (seed: u32, gap: Gap) {
+  _ = check_warnings(seed, gap)
+}
+
+test "the random lines do every kind of harm" {
+  var harms = Set<Text>()
+  for seed in 0..20 { harms.add_all(check_warnings(u32(seed), 12)) }
+  expect harms.size == 8
 }
 
 test "a trial is kept through a change of cab, other orders and the end of the night" {
