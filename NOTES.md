@@ -1,5 +1,9 @@
 # Notes
 
+## Open questions about the spec
+These were decided here. The owner may want them otherwise.
+- **Is the crew warned when a fall that was already within 9 seconds comes sooner?** No. "Wasn't going to fall that soon" is read as "wasn't going to fall within 9 seconds", since the crew has had its warning of that sleeper.
+
 ## Rules that must always hold
 1. Nothing ever hits anything: a crane stops before its girder, its cable or its rider would touch steel, a cable or a sleeper.
 2. A sleeper walks straight ahead, and turns only at a bump.
@@ -17,6 +21,7 @@
 14. An accepted `go` gives just the line that I last tried, once, to the crane that I tried it on.
 15. Nobody else's trial changes what my `go` gives.
 16. Every line that a connection sends is paced, whatever it says and however the connection ends.
+17. No order costs a covered sleeper their bed without everyone being told. Those covered are the ones who are out, the next to come, and each later one who was to board any crane while it had orders.
 
 ## Other rules that a player would notice
 - A hook reaches the squares that are 2 to 5 from its mast, counting a diagonal as one. Levels go from 1 to 7, and a load has to stay on the map.
@@ -35,9 +40,10 @@
 - A line is refused if it would have a crane wait for itself, directly or through others, counting every `wait crane` that would then be queued anywhere. That reason is given ahead of too many orders or a square out of reach.
 - A crane's forecast says that it will still be waiting if the night will end with a cue first in its queue. However it ends, it adds the BANG of the first drop that will land tonight with orders behind it.
 - Everyone is told when a line changes the words of another crane's forecast, from A to C, straight after the line's own forecast. A crane that "will be busy for the rest of the night" either way gets no `!` line, even if it's now held up.
+- A line's warnings about sleepers come straight after any about cranes, soonest to end first, one for each sleeper. Whoever gave the line isn't shown those sleepers again in the indented lines.
 - `go` has to be alone on its line. It's answered as its orders would be if they were typed in that crane now, so it may be refused though the trial wasn't. Someone else's working the crane is the reason that's given first. Once that operator's 120 seconds are up, `go` is accepted. They keep their seat, and their seconds don't start again.
 - A player's latest trial is kept, even into the next night, until they make another, use it or disconnect. A refused trial doesn't replace it, and a refused `go` changes nothing.
-- The board, the map and the fall warnings cover the sleepers who are out and the next to come. A reply to orders adds each later one who will board that crane while it has orders, soonest to end first. A crane that ends in the second that they board has none by then. A sleeper's line names the first crane that they'll board, which may be another.
+- The board, the map and the warning 9 seconds before a fall cover the sleepers who are out and the next to come. A reply to orders adds each later one who will board that crane while it has orders, soonest to end first. A crane that ends in the second that they board has none by then. A sleeper's line names the first crane that they'll board, which may be another.
 - A drop ends where an end of the load meets a girder or a bed, or just above whatever is beneath, and the crane's other orders go on. It's heard 2 squares from the hook, and 2 more for each level fallen, at any height. A sleeper stays restless for 30 seconds.
 - A night lasts 360 seconds, or until its last sleeper is counted. Anyone still out at dawn goes to the net. The cranes are then parked and lose their orders, but keep their operators.
 - Sleepers come every 48 seconds at first. That shrinks by 9, down to 12, after a night when more got to bed than to the net, and otherwise grows back by 9.

@@ -57,6 +57,7 @@ For the last two doors, try two cranes' girders end to end, and a turn with the 
 - `try a to g3, level 3` shows the reply that crane A's operator would get for those orders. Anyone can try any crane.
 - `go` gives the orders of your latest trial to the crane that it named, once. It works from any cab or none, and leaves you where you are. It's refused while someone else is working that crane.
 - If your orders change another crane's forecast, they still stand, and everyone is told: `! That changes crane C: it will STOP short of…`
+- Everyone is also warned of each sleeper who was going to reach a bed and now isn't, or who now falls within 9 seconds and wasn't going to fall that soon: `! Otto, due at w3 level 5 in 111s: FALLS off s3 in 126s`. That covers those who are out, the next to come, and each later one who was to board a crane while it had orders. The orders still stand, and a trial shows you the same warnings.
 - Lowering is slow and silent. A `drop` is instant, but its bang makes nearby sleepers restless, and a second bang wakes them.
 - Enter shows the site, and `watch` shows it at every footstep. `say` talks to the crew, and `help` explains the rest.
 - A crane carries on when you leave its cab, so one player can work all three. Time stands still while every cab is empty.
@@ -102,7 +103,7 @@ Only tested:
 - That the projected footsteps come true. They're compared with the real night and with that model.
 - That a trial gets just the reply or refusal that its orders would. The two are compared all through random nights.
 - That a `go` gets just the reply or refusal that its orders would get in that crane, and that everyone else hears the same. Those are compared through random play too.
-- What a reply foretells: how a crane ends, its bang, its later riders, and the warnings about other cranes.
+- What a reply foretells: how a crane ends, its bang, its later riders, and the warnings about other cranes and about sleepers.
 - That a line is read as the right command and run under its sender's name, that a refused one changes nothing, that a trial is forgotten however its connection ends, and that ticks come as often as `--tick` says.
 - The pace of later nights, the map, the messages and the connections, including their limits, races between players and a full site of 256.
 

@@ -160,5 +160,8 @@ pub const help = """
   A reply says how the orders will end, and warns of a BANG along the way. It
   lists who's out, who's next, and who else will board while you have orders.
   If your orders change another crane's forecast, a ! line tells everyone.
+  A ! line also warns everyone of each sleeper who now misses their bed, or who
+  now FALLS within 9s and wasn't about to. That covers who's out, who's next, and
+  who else was to board any crane while it had orders.
   Look shows the orders that each crane has left.
   """

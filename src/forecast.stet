@@ -5,6 +5,8 @@ import ./layout { Cab, Door }
 import ./night { Fate, Night }
 import ./space { Heading, Square }
 
+pub const warning_ticks = 9  // how long before a fall everyone is warned
+
 // Where a sleeper stands after a step, and which way they then face.
 pub data Footstep { square: Square, heading: Heading }
 
@@ -14,8 +16,9 @@ pub data Walk {
   id: Size,
   door: Door?,  // the one that they'll come out of, unless they're out already
   footsteps: List<Footstep>,
-  boarding: Boarding?,  // when they next step onto a load
-  ticks: Int,           // until the walk ends
+  boarding: Boarding?,    // when they next step onto a load
+  busy_rides: List<Cab>,  // the cranes that will still have orders as they board
+  ticks: Int,             // until the walk ends
   fate: Fate,
   square: Square,  // the bed, or where they last stood
 }
@@ -25,17 +28,31 @@ pub data Lift { ticks: Int, report: Report, load: Girder }
 
 pub data Forecast {
   walks: List<Walk> = [],  // for everyone who's out and the next to come, soonest to end first
+  later_walks: List<Walk> = [],  // for those who come after that
   lifts: Map<Cab, Lift> = Map(),  // for the cranes that will run out of orders tonight
   left_waiting: Map<Cab, Girder> = Map(),  // the loads of those that will end the night at a cue
   bangs: Map<Cab, Int> = Map(),  // the ticks until a crane first lands a drop with orders behind it
-  // The walks of later sleepers who will board a crane's girder while it still has orders.
-  later_riders: Map<Cab, List<Walk>> = Map(),
 }
 
 // The walks that a crane's operator is shown, soonest to end first.
 pub fn Forecast.walks_for(self, cab: Cab) -> List<Walk> {
-  (@walks + (@later_riders.get(cab) else [])).sorted_by(walk => walk.ticks)
+  (@walks + @later_walks.filter(walk => walk.busy_rides.has(cab))).sorted_by(walk => walk.ticks)
 }
+
+// The walks that new orders have spoiled, soonest to end first. A later sleeper counts only if they
+// were to board a crane that had orders, or moving a bridge would spoil a string of them.
+pub fn Forecast.spoiled_since(self, expected: Forecast) -> List<Walk> {
+  covered = expected.walks + expected.later_walks.filter(walk => not walk.busy_rides.is_empty())
+  (@walks + @later_walks)
+    .filter(walk => covered.any(was => was.id == walk.id and walk.is_worse_than(was)))
+    .sorted_by(walk => walk.ticks)
+}
+
+fn Walk.is_worse_than(self, was: Walk) -> Bool {
+  (was.fate is :in_bed and @fate is not :in_bed) or (@falls_soon() and not was.falls_soon())
+}
+
+fn Walk.falls_soon(self) -> Bool { @fate is :fell and @ticks <= warning_ticks }
 
 pub fn of(present: Night) -> Forecast {
   var future = present, forecast = Forecast {}
@@ -52,12 +69,13 @@ pub fn of(present: Night) -> Forecast {
           if not boardings.has(id) { boardings[id] = Boarding { cab, ticks } }
           if not future.cranes[Int(cab)].orders.is_empty() { busy_rides[id].push_unique(cab) }
         }
-        :leaves(id, fate, square) if id <= present.arrived or not busy_rides[id].is_empty() => {
+        :leaves(id, fate, square) => {
           walk = Walk {
             id,
             door: doors.get(id),
             footsteps: footsteps[id],
             boarding: boardings.get(id),
+            busy_rides: busy_rides[id],
             ticks,
             fate,
             square,
@@ -66,7 +84,7 @@ pub fn of(present: Night) -> Forecast {
           if id <= present.arrived {
             forecast.walks.push(walk)
           } else {
-            for cab in busy_rides[id] { forecast.later_riders.get_or_insert(cab, []).push(walk) }
+            forecast.later_walks.push(walk)
           }
         }
         :reports(cab, report)

@@ -139,12 +139,18 @@ fn play_out(take future: ModelNight) -> List<Second> {
 // Returns none for a sleeper who isn't out during these seconds.
 fn walk_in(seconds: [Second], id: Size) -> Walk? {
   var footsteps = List<Footstep>(), boardings = List<Boarding>(), door: Door? = none
+  var busy_rides = List<Cab>()
   for i, second in seconds {
     for event in second.events {
       if event is :arrives(who, used) and who == id { door = used }
-      if event is :boards(who, cab) and who == id { boardings.push(Boarding { cab, ticks: i + 1 }) }
+      if event is :boards(who, cab) and who == id {
+        boardings.push(Boarding { cab, ticks: i + 1 })
+        if not second.idle.has(cab) { busy_rides.push_unique(cab) }
+      }
+
       if event is :leaves(who, fate, square) and who == id {
-        return Walk { id, door, footsteps, boarding: boardings.first(), ticks: i + 1, fate, square }
+        boarding = boardings.first()
+        return Walk { id, door, footsteps, boarding, busy_rides, ticks: i + 1, fate, square }
       }
     }
 
@@ -164,6 +170,10 @@ fn check_forecast(pair: Pair) {
   ids = List.filled_by(pair.real.arrived + 1, id => id)
   expect forecast.walks.sorted_by(walk => walk.id) == ids.filter_map(id => walk_in(seconds, id))
   expect forecast.walks.map(walk => walk.ticks).is_sorted()
+
+  later = List.filled_by(pair.real.arrivals.size, id => id).filter(id => not ids.has(id))
+  expect forecast.later_walks.sorted_by(walk => walk.id)
+    == later.filter_map(id => walk_in(seconds, id))
 
   for cab in Cab.all {
     if pair.expected.is_busy(cab) and seconds.find_where(one => one.idle.has(cab)) is some(i) {

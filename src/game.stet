@@ -12,8 +12,6 @@ import ./night { Gap, Night }
 import ./reply
 import ./words
 
-const warning_ticks = 9
-
 pub shared port Shared = SharedState<Game>
 
 data Trial { cab: Cab, plan: Plan }
@@ -226,7 +224,7 @@ fn Game.go(edit self, edit tx: Tx, name: Str) fails Refusal {
   _ = @cabs.take_controls(name, @ticks)  // They're at work in their own cab, if they have one.
 }
 
-// Everyone is told where the crane is going, and the player sees what that does for the sleepers.
+// Everyone is told where the crane is going and what that spoils. The player sees the other walks.
 fn Game.give_orders(edit self, edit tx: Tx, name: Str, cab: Cab, plan: Plan) fails Refusal {
   planned = with_plan(@night, cab, plan)
   answer = reply.of(@night, planned, cab)
@@ -278,7 +276,7 @@ pub fn Game.tick(edit self, edit tx: Tx) {
   }
 
   for walk in outlook.walks {
-    if walk.fate is :fell and walk.ticks == warning_ticks {
+    if walk.fate is :fell and walk.ticks == forecast.warning_ticks {
       @crew.tell_everyone(edit tx, "! {words.walk(@night, walk)}")
     }
   }

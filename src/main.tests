@@ -489,7 +489,7 @@ test "a reply says when cues will be met, or that one never will" with scenarios
 
       """
     expect send("ann", "stop, wait clear, raise\n")
-      == "* ann: crane A will be at f5 level 6 east-west in 3s.\n{mo_falls}\n"
+      == "* ann: crane A will be at f5 level 6 east-west in 3s.\n! {mo_falls.trim()}\n"
     expect send("ann", "stop, wait rider\n") == """
       * ann: crane A will still be waiting at f5 level 5 east-west when the night ends.
       {mo_falls}

@@ -5,8 +5,8 @@ import ./night { Night }
 import ./words
 
 pub data Reply {
-  news: Text,  // for everyone: what this crane will do, and then what that changes for the others
-  walks: List<Text>,  // for whoever typed the line: what it does for the sleepers
+  news: Text,         // for everyone: what this crane will do, and the warnings that it causes
+  walks: List<Text>,  // for whoever typed the line: what it does for the other sleepers
 }
 
 // The two nights are the same but for this crane's orders.
@@ -21,5 +21,9 @@ pub fn of(before: Night, after: Night, cab: Cab) -> Reply {
     }
   }
 
-  Reply { news, walks: outlook.walks_for(cab).map(walk => "  {words.walk(after, walk)}") }
+  spoiled = outlook.spoiled_since(expected)
+  for walk in spoiled { news.add("\n! {words.walk(after, walk)}") }
+
+  others = outlook.walks_for(cab).filter(walk => not spoiled.has(walk))
+  Reply { news, walks: others.map(walk => "  {words.walk(after, walk)}") }
 }
