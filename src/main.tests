@@ -905,3 +905,32 @@ test "everyone is warned when a late order makes a sleeper fall within 9 seconds
     expect receive("ann") == news
   })
 }
+
+test "a level or a to that a drop has met takes no time" with scenarios {
+  with_server(() => {
+    clock_in(["ann"])
+    landed = send("ann", "try a to g3, drop\n")
+    expect landed.starts_with("If so, crane A will land hard at g3 level 3 east-west in 4s.\n")
+    expect send("ann", "try a to g3, drop, level 3\n") == landed
+    expect send("ann", "try a to g3, drop, to g3, level 3\n") == landed
+    expect send("ann", "try a to g3, drop, level 3, raise\n")
+      .starts_with("If so, crane A will be at g3 level 4 east-west in 7s, with a BANG in 4s.\n")
+  })
+}
+
+test "a crane that waits for a drop and a met level is in time for Mo" with scenarios {
+  with_slow_server(() => {
+    clock_in(["ann"])
+    expect send("ann", "try a wait 27, drop, level 1\ngo\n")
+      .contains("* ann: crane A will land hard at f5 level 1 east-west in 28s.\n")
+    expect send("ann", "try b to g3, level 4, wait crane a, lower\ngo\n")
+      .contains("* ann: crane B will be at g3 level 3 east-west in 30s.\n")
+
+    _ = send("ann", "crane c\n")
+    wait_ticks(47)
+    expect not receive("ann").contains("Mo curls up")
+    wait_ticks(1)
+    expect receive("ann") == "* Mo curls up in the bed at l3. Zzz.\n"
+    expect seconds_to_dawn("ann") == 360 - 48
+  })
+}
