@@ -101,6 +101,11 @@ pub fn Crane.work(edit self, edit site: Site, idle: [Bool]) -> Report? {
     every i, was in (old site).girders { site.girders[i].level >= was.level - 1 }
   }
 
+  // Whatever it has just done, it never keeps a `to` or a `level` that's met for its next turn.
+  claim if @orders.first() is some(order) and order is :hook_to(_) | :hoist_to(_) {
+    not is_satisfied(order, @load, site, idle)
+  }
+
   // It never gains a cue.
   claim every cue: Cue {
     if @orders.has(:wait_for(cue)) { queued.has(:wait_for(cue)) }
