@@ -3,6 +3,7 @@
 ## Open questions about the spec
 These were decided here. The owner may want them otherwise.
 - **Is the crew warned when a fall that was already within 9 seconds comes sooner?** No. "Wasn't going to fall that soon" is read as "wasn't going to fall within 9 seconds", since the crew has had its warning of that sleeper.
+- **Does a crane that's given nothing but a met `to` or `level` end at once?** No. With no order ahead of it, as in `level 5` or `stop, level 5`, it's looked at in the crane's next turn, like a cue. So the forecast says 1s, and an earlier letter that waits for that crane starts a second later. An order behind it loses no time.
 
 ## Rules that must always hold
 1. Nothing ever hits anything: a crane stops before its girder, its cable or its rider would touch steel, a cable or a sleeper.
@@ -22,10 +23,11 @@ These were decided here. The owner may want them otherwise.
 15. Nobody else's trial changes what my `go` gives.
 16. Every line that a connection sends is paced, whatever it says and however the connection ends.
 17. No order costs a covered sleeper their bed without everyone being told. Those covered are the ones who are out, the next to come, and each later one who was to board any crane while it had orders.
+18. A `to` or `level` that's already met takes no time, whatever order came before it.
 
 ## Other rules that a player would notice
 - A hook reaches the squares that are 2 to 5 from its mast, counting a diagonal as one. Levels go from 1 to 7, and a load has to stay on the map.
-- `to` retracts first, swings the shorter way around (to the right in a tie), and extends whenever swinging would bring the hook no nearer. From a ring's corner it extends diagonally, so it may pass a square beyond its goal, or be stopped there. A `to` or `level` that's already met takes no time.
+- `to` retracts first, swings the shorter way around (to the right in a tie), and extends whenever swinging would bring the hook no nearer. From a ring's corner it extends diagonally, so it may pass a square beyond its goal, or be stopped there.
 - A load keeps its compass direction as it swings. Only `turn` spins it, and that needs the 3 by 3 squares around the hook. A diagonal move needs the squares on both sides of it too.
 - Jibs pass above everything. Only girders, cables and riders collide.
 - Two ends meet when their squares touch in a line or at a corner. Girders that lie side by side, or in a T, don't meet, and a sleeper bumps into the other one.

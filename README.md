@@ -75,6 +75,7 @@ Proved, of the site:
 Proved, of each second of a night:
 - Each crane works once, from A to C. Its hook goes sideways by one square at most, and only to a square in its reach. A crane with no orders moves nothing. Nor does one that's blocked, which forgets all its orders.
 - A crane gets past a cue only if that's met as its turn starts, with the orders before it done. It then works on the next order in that same turn. At a cue that isn't met, it does nothing.
+- A `to` or `level` that's already met never uses a turn that another order could have had, and never keeps a crane busy after the order before it.
 - Cranes never wait for each other in a circle, counting every `wait crane` that's queued.
 - In every third second and in no other, each sleeper who's out takes exactly one step, after the cranes have worked.
 - Until dawn, nobody is kept indoors when they're next and due, unless every doorway is blocked.

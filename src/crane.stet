@@ -190,8 +190,7 @@ fn Crane.advance(edit self, edit site: Site) -> Report? {
     }
   }
 
-  @count_off()
-  @skip_reached_goals(site.girders[@load])
+  @count_off(site.girders[@load])
   if @orders.is_empty() { :finished } else { none }
 }
 
@@ -205,7 +204,7 @@ fn Crane.drop(edit self, edit site: Site) -> Report {
 
   var levels = 1
   while not site.is_docked(@load) and site.move_load(@load, :down) is none { levels += 1 }
-  @count_off()
+  @count_off(site.girders[@load])
   :landed_hard(Noise { square: site.girders[@load].middle, range: 2 + 2 * levels })
 }
 
@@ -232,8 +231,8 @@ fn Crane.next_motion(self, order: Order, load: Girder) -> Motion? {
   }
 }
 
-// Records that one step of the first order has been done.
-fn Crane.count_off(edit self) {
+// Records that one step of the first order has been done, and skips the goals that are now met.
+fn Crane.count_off(edit self, load: Girder) {
   @winding = 0
   match @orders[0] {
     :repeat(_, 1) | :wait(1) | :drop => _ = @orders.remove(0)
@@ -241,9 +240,7 @@ fn Crane.count_off(edit self) {
     :wait(count) => @orders[0] = :wait(count - 1)
     :wait_for(_) | :hook_to(_) | :hoist_to(_) => {}
   }
-}
 
-fn Crane.skip_reached_goals(edit self, load: Girder) {
   while @orders.first() is some(order) and is_reached(order, load) { _ = @orders.remove(0) }
 }
 

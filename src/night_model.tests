@@ -198,6 +198,7 @@ fn ModelNight.work(edit self, cab: Cab) {
     @news.push(:reports(cab, stopped))
   } else if is_drop {
     @land(cab)
+    @skip(cab, @met_goals(cab))
   } else {
     @skip(cab, @met_goals(cab))
     if not @is_busy(cab) { @news.push(:reports(cab, :finished)) }
