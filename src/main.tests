@@ -934,3 +934,19 @@ test "a crane that waits for a drop and a met level is in time for Mo" with scen
     expect seconds_to_dawn("ann") == 360 - 48
   })
 }
+
+test "a to gets past a corner at the map's edge, if the load fits" with scenarios {
+  (line, ending) = each(
+    ("c to v12", "C will be at v12 level 5 east-west in 5s"),
+    ("a to b12", "A will be at b12 level 5 east-west in 9s"),
+    ("c level 7, to v2", "C will be at v2 level 7 east-west in 15s"),
+    ("a to a12", "A will STOP short of its limit, at b11 level 5 east-west in 9s"),
+    ("a to b11, extend", "A will STOP short of its limit, at b11 level 5 east-west in 9s"),
+    ("b to n11", "B will be at n11 level 5 east-west in 9s"),
+    ("a to b12, to b2", "A will STOP short of its limit, at b12 level 5 east-west in 10s"),
+  )
+  with_server(() => {
+    clock_in(["ann"])
+    expect send("ann", "try {line}\n") == "If so, crane {ending}.\n{mo_falls}\n"
+  })
+}
