@@ -1,4 +1,5 @@
 import ./helpers { at, girder_at, load_at }
+import ./space { Heading }
 
 // The mast is at f7, and the load starts at f4 on level 5. Returns the crane's first report, the
 // ticks until then, and where the load is.
@@ -28,6 +29,37 @@ test "a square or a turn takes a tick, and a level takes three" {
 test "a crane finds its own way to a square and a level" {
   expect carry_out([:hook_to(at("g3")), :hoist_to(3)]) == (:finished, 8, load_at("g3", 3, :east))
   expect carry_out([:hook_to(at("f4")), :hoist_to(5)]) == (:finished, 1, load_at("f4", 5, :east))
+}
+
+fn squares_in_reach(mast: Square) -> List<Square> {
+  List
+    .filled_by(121, i => Square { x: mast.x - 5 + i % 11, y: mast.y - 5 + i / 11 })
+    .filter(square => jib.can_reach(mast, square))
+}
+
+test "on an empty site, a to arrives wherever the load fits, unless a swing is off the map" {
+  (mast, facing) = (at(each(Cab.all).mast), each(Heading.east, Heading.north))
+  places = squares_in_reach(mast)
+    .map(middle => Girder { middle, level: 5, facing, is_load: true })
+    .filter(load => load.zone().is_on_site())
+  for start in places {
+    for goal in places {
+      var site = Site([start], []), crane = Crane(mast, 0), report: Report? = none
+      crane.add_orders([:hook_to(goal.middle)])
+      while report is none { report = crane.work(edit site, [false, true, true]) }
+      if report == :finished {
+        expect site.girders[0] == goal
+        continue
+      }
+
+      // It's on the goal's ring, and the edge is in the way of a swing.
+      hook = site.girders[0].middle
+      expect report == :stopped(:limit) and mast.distance_to(hook) == mast.distance_to(goal.middle)
+      expect [jib.swung_left(mast, hook), jib.swung_right(mast, hook)].any(
+        next => not places.any(place => place.middle == next)
+      )
+    }
+  }
 }
 
 test "a crane that's stopped forgets its other orders" {
