@@ -53,6 +53,7 @@ For the last two doors, try two cranes' girders end to end, and a turn with the 
 ## How to play
 - A sleeper steps straight ahead every 3 seconds, even while riding, and turns right at a bump. They cross between girders only where two ends meet on one level.
 - A crane's orders queue up: `swing left 2`, `extend`, `retract`, `raise`, `lower 2`, `turn right`, `to g3`, `level 3`, `wait 5` and `drop`. `stop` forgets them.
+- A load has to stay on the map. `to` doesn't steer, so a swing that would take the load off the map stops at "its limit", even if the goal is free. Crane A's `to b12, to b2` stops at b12, but `to b12, retract, to b2` gets there.
 - A cue holds back the orders behind it: `wait rider` until a sleeper is on your girder, `wait clear` until nobody is, and `wait crane b` until B has no orders left. Cranes can't wait for each other in a circle.
 - `try a to g3, level 3` shows the reply that crane A's operator would get for those orders. Anyone can try any crane.
 - `go` gives the orders of your latest trial to the crane that it named, once. It works from any cab or none, and leaves you where you are. It's refused while someone else is working that crane.

@@ -31,6 +31,18 @@ test "a crane finds its own way to a square and a level" {
   expect carry_out([:hook_to(at("f4")), :hoist_to(5)]) == (:finished, 1, load_at("f4", 5, :east))
 }
 
+test "a to leaves a corner diagonally, unless that's off the map" {
+  (to_b11, to_b12) = (Order.hook_to(at("b11")), Order.hook_to(at("b12")))
+  expect carry_out([to_b11]).1 == 10
+  expect carry_out([to_b11, to_b12]) == (:finished, 11, load_at("b12", 5, :east))
+  expect carry_out([to_b11, to_b12], [girder_at("d12", 5, :east)])
+    == (:stopped(:girder(1)), 11, load_at("b11", 5, :east))
+
+  // This load fits at a12, so it goes by way of that.
+  expect carry_out([to_b11, :repeat(:turn_left, 1), to_b12])
+    == (:finished, 13, load_at("b12", 5, :north))
+}
+
 fn squares_in_reach(mast: Square) -> List<Square> {
   List
     .filled_by(121, i => Square { x: mast.x - 5 + i % 11, y: mast.y - 5 + i / 11 })

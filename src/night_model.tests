@@ -253,11 +253,22 @@ fn ModelNight.take_nudge(edit self, cab: Cab) -> Nudge? {
     :move(:swing_left) => from.ring().reversed()[0]
     :move(:extend) => from.outward()
     :move(:retract) => from.inward()
-    :go_to(goal) => from.toward(Reach.of(cab, goal))
+    :go_to(goal) => @way_to(cab, Reach.of(cab, goal))
   }
 
   // Past the end of the jib is no more possible than under the ground.
   if 2 <= to.length() <= 5 { Nudge { x: to.x - from.x, y: to.y - from.y } } else { Nudge { z: -9 } }
+}
+
+// Where extending from a corner would take the load off the map, it takes a goal that's next to it.
+fn ModelNight.way_to(self, cab: Cab, goal: Reach) -> Reach {
+  from = Reach.of(cab, square_of(@hook(cab)))
+  to = from.toward(goal)
+  is_from_corner = from.x.abs() == from.y.abs() and to.length() > from.length()
+  is_next = (goal.x - from.x).abs() + (goal.y - from.y).abs() == 1
+  moved = @cubes.beams[Int(cab)].map(part => part.plus(to.x - from.x, to.y - from.y, 0))
+  fits = moved.all(part => 0 <= part.x < 23 and 0 <= part.y < 13)
+  if is_from_corner and is_next and not fits { goal } else { to }
 }
 
 // Finishes a drop, once the load has fallen its first level.
