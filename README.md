@@ -92,6 +92,7 @@ Proved, of the players:
 - A `go` is refused only if you have no trial, someone else is working that crane, or the orders would be refused there. It then changes nothing.
 - Your trial is kept until you make another, use it or disconnect. Nothing that anyone else does changes it, and nor does a tick or a new night.
 - A trial changes nothing in the night, the cabs or anyone's 120 seconds, and nobody else is told of it.
+- Given the forecasts from before and after a line, each covered sleeper who had a bed in the first and ends anywhere else in the second is picked for a warning. Nobody who'll reach a bed is. Making the forecasts and telling everyone are only tested, and so is the warning of a fall within 9 seconds.
 - The text of a `say`, not counting the name in front, is never longer than the line that was typed.
 - Each tick of the clock moves the night, and everyone's 120 seconds, on by one second, unless every cab is empty. Nothing else makes time pass.
 
@@ -107,6 +108,7 @@ Only tested:
 - That a `go` gets just the reply or refusal that its orders would get in that crane, and that everyone else hears the same. Those are compared through random play too.
 - What a reply foretells: how a crane ends, its bang, its later riders, and the warnings about other cranes and about sleepers.
 - That a line is read as the right command and run under its sender's name, that a refused one changes nothing, that a trial is forgotten however its connection ends, and that ticks come as often as `--tick` says.
+- That every line is paced, however its connection ends.
 - The pace of later nights, the map, the messages and the connections, including their limits, races between players and a full site of 256.
 
 ## The code

@@ -42,6 +42,17 @@ pub fn Forecast.walks_for(self, cab: Cab) -> List<Walk> {
 // The walks that new orders have spoiled, soonest to end first. A later sleeper counts only if they
 // were to board a crane that had orders, or moving a bridge would spoil a string of them.
 pub fn Forecast.spoiled_since(self, expected: Forecast) -> List<Walk> {
+  // No covered sleeper loses their bed unnoticed, whatever becomes of them instead.
+  claim every was in expected.walks + expected.later_walks, now in @walks + @later_walks {
+    is_covered = expected.walks.has(was) or not was.busy_rides.is_empty()
+    if is_covered and now.id == was.id and was.fate is :in_bed {
+      now.fate is :in_bed or result.has(now)
+    }
+  }
+
+  // Nor is there ever an alarm about someone who'll get to bed.
+  claim every walk in result { walk.fate is not :in_bed }
+
   covered = expected.walks + expected.later_walks.filter(walk => not walk.busy_rides.is_empty())
   (@walks + @later_walks)
     .filter(walk => covered.any(was => was.id == walk.id and walk.is_worse_than(was)))
