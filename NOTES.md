@@ -2,6 +2,7 @@
 
 ## Open questions about the spec
 These were decided here. The owner may want them otherwise.
+- **Should the site limit how fast players clock in?** It doesn't, since the pace is for each connection. A client that takes a new name each time, and hangs up without waiting for the server to close, holds many places at once. It can still send everyone about 160 KB a second, much as a full site's chat can. Stopping that needs a limit for each address or for the site.
 - **Is the crew warned when a fall that was already within 9 seconds comes sooner?** No. "Wasn't going to fall that soon" is read as "wasn't going to fall within 9 seconds", since the crew has had its warning of that sleeper.
 - **Does a crane that's given nothing but a met `to` or `level` end at once?** No. With no order ahead of it, as in `level 5` or `stop, level 5`, it's looked at in the crane's next turn, like a cue. So the forecast says 1s, and an earlier letter that waits for that crane starts a second later. An order behind it loses no time.
 

@@ -8,7 +8,7 @@ Sleepwalkers wander onto an unfinished skyscraper all night. You and your friend
 
 `--tick 2s` makes each game second last two real ones, and `--seed 1` fixes which doors the sleepers take. Nothing is saved.
 
-The server is for a friendly crew. It has no passwords and no limit for each address, so one person could take every place or hold every cab.
+The server is for a friendly crew. It has no passwords and no limit for each address, so one person could take every place, flood the crew from them, or hold every cab.
 
 ## Your first sleeper
 Give your name, and you'll see the site from above. Each girder shows its level. Mo is about to walk along row 3 and off the `!`:
