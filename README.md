@@ -61,7 +61,7 @@ For the last two doors, try two cranes' girders end to end, and a turn with the 
 - Everyone is also warned of each sleeper who was going to reach a bed and now isn't, or who now falls within 9 seconds and wasn't going to fall that soon: `! Otto, due at w3 level 5 in 111s: FALLS off s3 in 126s`. That covers those who are out, the next to come, and each later one who was to board a crane while it had orders. The orders still stand, and a trial shows you the same warnings.
 - Lowering is slow and silent. A `drop` is instant, but its bang makes nearby sleepers restless, and a second bang wakes them.
 - Enter shows the site, and `watch` shows it at every footstep. `say` talks to the crew, and `help` explains the rest.
-- A crane carries on when you leave its cab, so one player can work all three. Time stands still while every cab is empty.
+- A crane carries on when you leave its cab, so one player can work all three. Time stands still while every cab is empty, so the night is still there after everyone has gone.
 
 NOTES.md has the finer rules.
 
