@@ -1,7 +1,9 @@
 // These tests run the real main on a simulated network and clock, so a wait takes no time and a
 // race can be repeated.
 import tasks
-import server/scenarios { checkpoint, close, send_sigterm, wait, write_bytes, write_bytes_until }
+import server/scenarios {
+  checkpoint, close, run_command, send_sigterm, wait, write_bytes, write_bytes_until,
+}
 
 type LineSize = Int where 0 <= it <= 400
 
@@ -949,4 +951,166 @@ test "a to gets past a corner at the map's edge, if the load fits" with scenario
     clock_in(["ann"])
     expect send("ann", "try {line}\n") == "If so, crane {ending}.\n{mo_falls}\n"
   })
+}
+
+test "a refusal says what was wrong, and nothing else" with scenarios {
+  (line, reason) = each(
+    ("leave", "You aren't in a crane."),
+    ("crane d", "The cranes are A, B and C."),
+    ("raise, stop", "A stop has to come first."),
+    ("to x1", "Squares go from a1 to w13."),
+    ("level 8", "Levels go from 1 to 7."),
+    ("raise 100", "A count is from 1 to 99. Put commas between orders."),
+    ("wait rider 2", "A cue takes no count. Put commas between orders."),
+    ("wait crane", "Say which crane, as in: wait crane b"),
+    ("try a to w1", "Your hook can't get to w1. It reaches 2 to 5 squares from the mast."),
+  )
+  with_slow_server(() => {
+    clock_in(["ann"])
+    expect send("ann", "{line}\n") == "? {reason}\n"
+  })
+}
+
+test "a question mark asks for help, and a first watch says how to stop" with scenarios {
+  with_slow_server(() => {
+    clock_in(["ann"])
+    help = send("ann", "help\n")
+    expect help.contains("Orders queue up.") and send("ann", "?\n") == help
+    expect send("ann", "watch\n") == "Watching. Type watch again to stop.\n"
+  })
+}
+
+test "a rider is woken by a second bang, as the trial warned" with scenarios {
+  with_slow_server(() => {
+    clock_in(["ann"])
+    _ = send("ann", "try a to g3, level 3\ngo\n")
+    expect send("ann", "try a wait rider, raise, drop, raise, drop, raise\n") == """
+      If so, crane A will be at g3 level 4 east-west in 41s, with a BANG in 34s.
+      ! Mo, due at a3 level 3 in 15s: boards A in 30s, is WOKEN at h3 in 38s
+
+      """
+    _ = send("ann", "go\ncrane b\n")
+    wait_ticks(41)
+    expect receive("ann").ends_with("""
+      * Mo steps onto A's girder.
+      * CLANG! Crane A lands its girder at g3 level 3 east-west.
+      * Mo mumbles and frowns. Another bang would do it.
+      * CLANG! Crane A lands its girder at g3 level 3 east-west.
+      * Mo WAKES, looks down, and topples into the net.
+      * Crane A is still, at g3 level 4 east-west.
+
+      """)
+  })
+}
+
+test "a rider who's spun all night is still out at dawn, as the trial warned" with scenarios {
+  with_slow_server(() => {
+    clock_in(["ann"])
+    _ = send("ann", "try a to g3, level 3\ngo\n")
+    spin = "wait rider, lower, to h3, wait 2" + ", turn right 99".repeat(4)
+    expect send("ann", "try a {spin}\n") == """
+      If so, crane A will be busy for the rest of the night.
+      ! Mo, due at a3 level 3 in 15s: boards A in 30s, is STILL OUT at dawn in 360s
+
+      """
+    _ = send("ann", "go\ncrane b\n")
+    wait_ticks(359)
+    expect seconds_to_dawn("ann") == 1
+    wait_ticks(1)
+    expect receive("ann").starts_with("""
+      * Mo blinks at the sun and flops into the net.
+      * Night 1 is over: 0 in bed, 6 in the net.
+
+      """)
+  })
+}
+
+test "a fall that was already within 9 seconds gets no second warning" with scenarios {
+  with_slow_server(() => {
+    clock_in(["ann", "bob"])
+    _ = send("ann", "try a to f4, turn left, level 3\ngo\ncrane a\n")
+    wait_ticks(23)
+    for name in ["ann", "bob"] { _ = receive(name) }
+    wait_ticks(1)
+    warning = "! Mo, at d3 level 3 going east: boards A in 6s, FALLS off f3 in 9s\n"
+    expect receive("ann") == warning and receive("bob") == warning
+
+    news = "* ann: crane A will be at f5 level 3 north-south in 1s.\n"
+    expect send("ann", "retract\n") == """
+      {news}  Mo, at d3 level 3 going east: FALLS off e3 in 6s
+        Pia, due at d13 level 4 in 39s: FALLS off d9 in 54s
+
+      """
+    expect receive("bob") == news
+  })
+}
+
+test "a later sleeper is covered only if they were to board a crane with orders" with scenarios {
+  with_slow_server(() => {
+    clock_in(["ann"])
+    _ = send("ann", "try c to q11, level 2\ngo\n")
+    _ = send("ann", "try b wait crane c, to n11, level 2\ngo\n")
+    still = "If so, crane B is still, at l5 level 5 east-west."
+    expect send("ann", "try b stop\n") == "{still}\n{mo_falls}\n"
+
+    _ = send("ann", "try b wait 99, wait 99\ngo\n")
+    expect send("ann", "try b stop\n") == """
+      {still}
+      ! Nell, due at w11 level 2 in 159s: boards C in 174s, FALLS off p11 in 183s
+      {mo_falls}
+
+      """
+  })
+}
+
+test "a met level takes a second only if the crane is given nothing else" with scenarios {
+  (line, ending) = each(
+    ("a level 5", "A will be at f5 level 5 east-west in 1s"),
+    ("a stop, level 5", "A will be at f5 level 5 east-west in 1s"),
+    ("a level 5, raise", "A will be at f5 level 6 east-west in 3s"),
+  )
+  with_slow_server(() => {
+    clock_in(["ann"])
+    expect send("ann", "try {line}\n") == "If so, crane {ending}.\n{mo_falls}\n"
+  })
+}
+
+test "a lone met level holds back an earlier letter that waits for it" with scenarios {
+  with_slow_server(() => {
+    clock_in(["ann"])
+    _ = send("ann", "try b level 5\ngo\n")
+    expect send("ann", "try a wait crane b, raise\n")
+      == "If so, crane A will be at f5 level 6 east-west in 4s.\n{mo_falls}\n"
+    expect send("ann", "try c wait crane b, raise\n")
+      == "If so, crane C will be at r9 level 6 east-west in 3s.\n{mo_falls}\n"
+  })
+}
+
+test "a reply names the bolted girder or the bed that will stop a crane" with scenarios {
+  (line, ending) = each(
+    ("level 3, to m3", "a bolted girder, at m4 level 3 east-west in 9s"),
+    ("level 2, to j7", "the bed at j7, at j6 level 2 east-west in 13s"),
+  )
+  with_slow_server(() => {
+    clock_in(["ann"])
+    expect send("ann", "try b {line}\n")
+      == "If so, crane B will STOP short of {ending}.\n{mo_falls}\n"
+  })
+}
+
+test "a shutdown says good night to everyone, named or not" with scenarios {
+  with_slow_server(() => {
+    clock_in(["ann"])
+    _ = receive("nameless")
+    since = checkpoint()
+    send_sigterm()
+    expect since.exit_codes() == [0]
+    for name in ["ann", "nameless"] { expect receive(name) == "The site is closing. Good night.\n" }
+  })
+}
+
+test "a bad option exits with 2, and a port that's in use with 1" with scenarios {
+  (arguments, code) =
+    each(("--listen 127.0.0.1:8091 --tick 0s", 2), ("--seed 1", 2), ("--listen 127.0.0.1:8090", 1))
+  with_slow_server(() => { expect run_command(arguments).exit_code == code })
 }
