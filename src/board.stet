@@ -20,8 +20,8 @@ pub fn draw(tonight: Night, outlook: Forecast, seats: Cabs, viewer: Str) -> Text
 
   for cab in Cab.all {
     operator = seats.operators.get(cab)?.name else "free cab"  // No name has a space.
-    lines.push("Crane {cab.letter} ({operator}): {words.position(tonight.site.girders[Int(cab)])}")
-    orders = tonight.cranes[Int(cab)].orders
+    lines.push("Crane {cab.letter} ({operator}): {words.position(tonight.load(cab))}")
+    orders = tonight.crane(cab).orders
     if not orders.is_empty() {
       lines.push("  {words.intention(tonight, outlook, cab)}")
       lines.push("  orders: {words.orders(orders)}")

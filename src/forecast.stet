@@ -78,7 +78,7 @@ pub fn of(present: Night) -> Forecast {
         :arrives(id, door) => doors[id] = door
         :boards(id, cab) => {
           if not boardings.has(id) { boardings[id] = Boarding { cab, ticks } }
-          if not future.cranes[Int(cab)].orders.is_empty() { busy_rides[id].push_unique(cab) }
+          if not future.is_idle(cab) { busy_rides[id].push_unique(cab) }
         }
         :leaves(id, fate, square) => {
           walk = Walk {
@@ -98,12 +98,11 @@ pub fn of(present: Night) -> Forecast {
             forecast.later_walks.push(walk)
           }
         }
-        :reports(cab, report)
-          if future.cranes[Int(cab)].orders.is_empty() => forecast.lifts[cab] = Lift {
-            ticks,
-            report,
-            load: future.site.girders[Int(cab)],
-          }
+        :reports(cab, report) if future.is_idle(cab) => forecast.lifts[cab] = Lift {
+          ticks,
+          report,
+          load: future.load(cab),
+        }
         :reports(cab, :landed_hard(_)) if not forecast.bangs.has(cab) => forecast.bangs[cab] = ticks
         else => {}
       }
@@ -117,8 +116,8 @@ pub fn of(present: Night) -> Forecast {
   }
 
   for cab in Cab.all {
-    if future.cranes[Int(cab)].orders is [:wait_for(_), ..] {
-      forecast.left_waiting[cab] = future.site.girders[Int(cab)]
+    if future.crane(cab).orders is [:wait_for(_), ..] {
+      forecast.left_waiting[cab] = future.load(cab)
     }
   }
 

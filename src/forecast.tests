@@ -58,7 +58,7 @@ test "the forecast comes true, and everyone who came is counted once" (seed: Int
   for _ in 0..rng.below(280) {
     if rng.below(5) == 0 {
       cab = Cab.all[rng.below(3)]
-      if tonight.cranes[Int(cab)].orders.is_empty() {
+      if tonight.is_idle(cab) {
         tonight.add_orders(cab, random_orders(cab, edit rng)) catch :circle {}
       }
     }
@@ -78,7 +78,7 @@ test "the forecast comes true, and everyone who came is counted once" (seed: Int
     }
 
     for cab, lift in forecast.lifts {
-      if ticks >= lift.ticks { expect tonight.site.girders[Int(cab)] == lift.load }
+      if ticks >= lift.ticks { expect tonight.load(cab) == lift.load }
     }
 
     if tonight.now % 3 == 0 {

@@ -161,9 +161,7 @@ fn endings(present: Night) -> List<Ending> {
   var future = present, riders = Set<Size>(), found = List<Ending>()
   while not future.is_over() {
     for event in future.tick() {
-      if event is :boards(id, cab) and not future.cranes[Int(cab)].orders.is_empty() {
-        riders.add(id)
-      }
+      if event is :boards(id, cab) and not future.is_idle(cab) { riders.add(id) }
 
       if event is :leaves(id, fate, _) {
         is_covered = id <= present.arrived or riders.has(id)

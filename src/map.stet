@@ -43,7 +43,7 @@ fn Canvas.draw_reach(edit self, tonight: Night, viewer: Cab?) {
     for y in 0..space.depth {
       for x in 0..space.width {
         square = Square { x, y }
-        if jib.can_reach(tonight.cranes[Int(cab)].mast, square) { @put(square, " . ") }
+        if jib.can_reach(tonight.crane(cab).mast, square) { @put(square, " . ") }
       }
     }
   }
@@ -62,7 +62,7 @@ fn Canvas.draw_building(edit self, tonight: Night) {
     }
   }
 
-  for cab in Cab.all { @put(tonight.cranes[Int(cab)].mast, "[{cab.letter}]") }
+  for cab in Cab.all { @put(tonight.crane(cab).mast, "[{cab.letter}]") }
 }
 
 fn Canvas.draw_girder(edit self, girder: Girder, cab: Cab?) {

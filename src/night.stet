@@ -2,6 +2,7 @@
 // shows the future.
 import random
 import ./crane { BadOrder, Crane, Order, Report }
+import ./girder { Girder }
 import ./layout { Cab, Door }
 import ./site { Noise, Site, Sleeper }
 import ./space { Square }
@@ -106,6 +107,12 @@ pub fn Night.new(take arrivals: List<Arrival>) -> Night {
   Night { site: layout.new_site(), cranes: layout.new_cranes(), arrivals }
 }
 
+pub fn Night.crane(self, cab: Cab) -> read Crane { @cranes[Int(cab)] }
+
+pub fn Night.load(self, cab: Cab) -> Girder { @site.girders[@crane(cab).load] }
+
+pub fn Night.is_idle(self, cab: Cab) -> Bool { @crane(cab).orders.is_empty() }
+
 pub fn Night.is_over(self) -> Bool {
   @now >= dawn or (@arrived == @arrivals.size and @site.sleepers.is_empty())
 }
@@ -136,7 +143,7 @@ fn Night.leads_to(self, from: Cab, to: Cab) -> Bool {
 }
 
 fn Night.waits_for(self, cab: Cab, other: Cab) -> Bool {
-  @cranes[Int(cab)].orders.has(:wait_for(:crane(other)))
+  @crane(cab).orders.has(:wait_for(:crane(other)))
 }
 
 pub fn Night.stop(edit self, cab: Cab) { @cranes[Int(cab)].stop() }
@@ -204,8 +211,6 @@ fn Night.work(edit self, cab: Cab, edit events: List<Event>) {
   events.push(:reports(cab, report))
   if report is :landed_hard(noise) { @disturb_everyone(noise, edit events) }
 }
-
-fn Night.is_idle(self, cab: Cab) -> Bool { @cranes[Int(cab)].orders.is_empty() }
 
 fn Night.disturb_everyone(edit self, noise: Noise, edit events: List<Event>) {
   spec before = old @site

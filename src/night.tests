@@ -1,5 +1,4 @@
 import ./helpers { at, load_at }
-import ./girder { Girder }
 
 // One sleeper comes out of `door` at tick 15. Returns all that happens to them.
 fn walk_from(door: Door, plans: [(Cab, List<Order>)]) -> List<Event> {

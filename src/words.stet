@@ -27,7 +27,7 @@ pub fn event(tonight: Night, happened: Event) -> Text {
       "{sleeper_name(id)} strolls off {square.name()} and bounces in the net."
     :leaves(id, :woken, _) => "{sleeper_name(id)} WAKES, looks down, and topples into the net."
     :leaves(id, :out_at_dawn, _) => "{sleeper_name(id)} blinks at the sun and flops into the net."
-    :reports(cab, report) => crane_report(cab, report, tonight.site.girders[Int(cab)])
+    :reports(cab, report) => crane_report(cab, report, tonight.load(cab))
   }
 }
 
@@ -104,11 +104,9 @@ fn end_of_orders(tonight: Night, outlook: Forecast, cab: Cab) -> Text {
     return "will still be waiting at {position(load)} when the night ends"
   }
 
-  if not tonight.cranes[Int(cab)].orders.is_empty() {
-    return "will be busy for the rest of the night"
-  }
+  if not tonight.is_idle(cab) { return "will be busy for the rest of the night" }
 
-  "is still, at {position(tonight.site.girders[Int(cab)])}"
+  "is still, at {position(tonight.load(cab))}"
 }
 
 fn lift(planned: Lift) -> Text {
