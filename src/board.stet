@@ -23,7 +23,7 @@ pub fn draw(tonight: Night, outlook: Forecast, seats: Cabs, viewer: Str) -> Text
     lines.push("Crane {cab.letter} ({operator}): {words.position(tonight.load(cab))}")
     orders = tonight.crane(cab).orders
     if not orders.is_empty() {
-      lines.push("  {words.intention(tonight, outlook, cab)}")
+      lines.push("  {words.intention(outlook.lift(cab))}")
       lines.push("  orders: {words.orders(orders)}")
     }
   }

@@ -2,7 +2,7 @@
 import ./crane { Report }
 import ./girder { Girder }
 import ./layout { Cab, Door }
-import ./night { Fate, Night }
+import ./night { Event, Fate, Night }
 import ./space { Heading, Square }
 
 pub const warning_ticks = 9  // how long before a fall everyone is warned
@@ -24,15 +24,25 @@ pub data Walk {
 }
 
 // How a crane's orders will end, and where that leaves its load.
-pub data Lift { ticks: Int, report: Report, load: Girder }
+pub type LiftEnd =
+  | idle(load: Girder)  // It has no orders.
+  | runs_out(ticks: Int, report: Report, load: Girder)
+  | left_waiting(load: Girder)  // The night will end while it's at a cue.
+  | busy                        // The night will end while it's at any other order.
+
+// A crane's future, as a walk is a sleeper's.
+pub data Lift {
+  end: LiftEnd,
+  bang: Int? = none,  // the ticks until it first lands a drop with orders behind it
+}
 
 pub data Forecast {
   walks: List<Walk> = [],  // for everyone who's out and the next to come, soonest to end first
   later_walks: List<Walk> = [],  // for those who come after that
-  lifts: Map<Cab, Lift> = Map(),  // for the cranes that will run out of orders tonight
-  left_waiting: Map<Cab, Girder> = Map(),  // the loads of those that will end the night at a cue
-  bangs: Map<Cab, Int> = Map(),  // the ticks until a crane first lands a drop with orders behind it
+  lifts: List<Lift>,  // from A to C
 }
+
+pub fn Forecast.lift(self, cab: Cab) -> Lift { @lifts[Int(cab)] }
 
 // The walks that a crane's operator is shown, soonest to end first.
 pub fn Forecast.walks_for(self, cab: Cab) -> List<Walk> {
@@ -66,60 +76,89 @@ fn Walk.is_worse_than(self, was: Walk) -> Bool {
 fn Walk.falls_soon(self) -> Bool { @fate is :fell and @ticks <= warning_ticks }
 
 pub fn of(present: Night) -> Forecast {
-  var future = present, forecast = Forecast {}
-  var footsteps = List.filled(present.arrivals.size, List<Footstep>())
-  var doors = Map<Size, Door>(), boardings = Map<Size, Boarding>()
-  var busy_rides = List.filled(present.arrivals.size, List<Cab>())
+  var future = present, projection = Projection(present)
   while not future.is_over() {
-    events = future.tick()
-    ticks = future.now - present.now
-    for event in events {
-      match event {
-        :arrives(id, door) => doors[id] = door
-        :boards(id, cab) => {
-          if not boardings.has(id) { boardings[id] = Boarding { cab, ticks } }
-          if not future.is_idle(cab) { busy_rides[id].push_unique(cab) }
-        }
-        :leaves(id, fate, square) => {
-          walk = Walk {
-            id,
-            door: doors.get(id),
-            footsteps: footsteps[id],
-            boarding: boardings.get(id),
-            busy_rides: busy_rides[id],
-            ticks,
-            fate,
-            square,
-          }
+    for event in future.tick() { projection.note_event(event, future) }
+    if future.is_time_to_step() { projection.note_footsteps(future) }
+  }
 
-          if id <= present.arrived {
-            forecast.walks.push(walk)
-          } else {
-            forecast.later_walks.push(walk)
-          }
-        }
-        :reports(cab, report) if future.is_idle(cab) => forecast.lifts[cab] = Lift {
-          ticks,
-          report,
-          load: future.load(cab),
-        }
-        :reports(cab, :landed_hard(_)) if not forecast.bangs.has(cab) => forecast.bangs[cab] = ticks
-        else => {}
+  projection.finish(future)
+}
+
+// A walk that hasn't ended yet.
+data Trail {
+  door: Door? = none,
+  footsteps: List<Footstep> = [],
+  boarding: Boarding? = none,
+  busy_rides: List<Cab> = [],
+}
+
+fn Trail.end(take self, id: Size, ticks: Int, fate: Fate, square: Square) -> Walk {
+  Trail { door, footsteps, boarding, busy_rides } = take self
+  Walk { id, door, footsteps, boarding, busy_rides, ticks, fate, square }
+}
+
+// A forecast in the making. Its methods are given the copy of the night, just after a tick.
+type Projection {
+  start: Size,          // the present tick
+  next_to_come: Size,   // that sleeper's id
+  trails: List<Trail>,  // by sleeper's id
+  forecast: Forecast,
+}
+
+fn Projection.new(present: Night) -> Projection {
+  // A crane with orders counts as busy until it's seen to end some other way.
+  lifts = Cab.all.map(cab => Lift {
+    end: if present.is_idle(cab) { :idle(present.load(cab)) } else { :busy },
+  })
+
+  Projection {
+    start: present.now,
+    // Ids count from 0 in the order that sleepers come, so the number so far is the next one's id.
+    next_to_come: present.arrived,
+    trails: List.filled(present.arrivals.size, Trail {}),
+    forecast: Forecast { lifts },
+  }
+}
+
+fn Projection.note_event(edit self, event: Event, future: Night) {
+  ticks = future.now - @start
+  match event {
+    :arrives(id, door) => @trails[id].door = door
+    :boards(id, cab) => {
+      edit trail = @trails[id]
+      if trail.boarding is none { trail.boarding = Boarding { cab, ticks } }
+      if not future.is_idle(cab) { trail.busy_rides.push_unique(cab) }
+    }
+    :stirs(_) => {}
+    :leaves(id, fate, square) => {
+      edit walks = if id <= @next_to_come { @forecast.walks } else { @forecast.later_walks }
+      walks.push(replace(edit @trails[id], Trail {}).end(id, ticks, fate, square))
+    }
+    :reports(cab, report) => {
+      edit lift = @forecast.lifts[Int(cab)]
+      if future.is_idle(cab) {
+        lift.end = :runs_out(ticks, report, future.load(cab))
+      } else if report is :landed_hard(_) and lift.bang is none {
+        lift.bang = ticks
       }
     }
-
-    if future.now % night.ticks_per_step != 0 { continue }
-    for sleeper in future.site.sleepers {
-      square = future.site.square(sleeper.footing)
-      footsteps[sleeper.id].push(Footstep { square, heading: sleeper.heading })
-    }
   }
+}
 
+fn Projection.note_footsteps(edit self, future: Night) {
+  for sleeper in future.site.sleepers {
+    square = future.site.square(sleeper.footing)
+    @trails[sleeper.id].footsteps.push(Footstep { square, heading: sleeper.heading })
+  }
+}
+
+fn Projection.finish(take self, future: Night) -> Forecast {
   for cab in Cab.all {
     if future.crane(cab).orders is [:wait_for(_), ..] {
-      forecast.left_waiting[cab] = future.load(cab)
+      @forecast.lifts[Int(cab)].end = :left_waiting(future.load(cab))
     }
   }
 
-  forecast
+  @forecast
 }

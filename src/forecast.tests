@@ -30,9 +30,11 @@ test "it counts on the orders that the cranes have" {
   tonight.add_orders(:a, [:hook_to(at("g3")), :hoist_to(3)])
   forecast = of(tonight)
   expect (forecast.walks[0].fate, forecast.walks[0].ticks) == (:in_bed, 33)
-  expect forecast.lifts.keys() == [:a]
-  expect forecast.lifts.get(:a)
-    == Lift { ticks: 9, report: :finished, load: load_at("g3", 3, :east) }
+  expect forecast.lifts == [
+    Lift { end: :runs_out(9, :finished, load_at("g3", 3, :east)) },
+    Lift { end: :idle(load_at("l5", 5, :east)) },
+    Lift { end: :idle(load_at("r9", 5, :east)) },
+  ]
 }
 
 test "a girder that comes on the tick of the footstep is in time, and one tick later isn't" {
@@ -77,8 +79,10 @@ test "the forecast comes true, and everyone who came is counted once" (seed: Int
       expect happened.has(:leaves(walk.id, walk.fate, walk.square)) == (ticks == walk.ticks)
     }
 
-    for cab, lift in forecast.lifts {
-      if ticks >= lift.ticks { expect tonight.load(cab) == lift.load }
+    for cab in Cab.all {
+      if forecast.lift(cab).end is :runs_out(end, _, load) and ticks >= end {
+        expect tonight.load(cab) == load
+      }
     }
 
     if tonight.now % 3 == 0 {
@@ -164,6 +168,24 @@ fn walk_in(seconds: [Second], id: Size) -> Walk? {
   none
 }
 
+fn check_lift(lift: Lift, cab: Cab, has_orders: Bool, seconds: [Second]) {
+  last = seconds[seconds.size - 1]
+  if not has_orders {
+    expect lift.end is :idle(load) and model.cubes_of(load) == last.loads[Int(cab)]
+  } else if seconds.find_where(one => one.idle.has(cab)) is some(i) {
+    :runs_out(ticks, report, load) = lift.end else panic("its last order isn't in the forecast")
+    expect (ticks, model.cubes_of(load)) == (i + 1, seconds[i].loads[Int(cab)])
+    expect seconds[i].events.has(:reports(cab, without_cause(report)))
+  } else if last.at_cue.has(cab) {
+    expect lift.end is :left_waiting(load) and model.cubes_of(load) == last.loads[Int(cab)]
+  } else {
+    expect lift.end == :busy
+  }
+
+  bang = seconds.find_where(one => not one.idle.has(cab) and one.has_bang_from(cab))
+  expect lift.bang == bang.map(index => index + 1)
+}
+
 fn check_forecast(pair: Pair) {
   forecast = of(pair.real)
   seconds = play_out(pair.expected)
@@ -176,20 +198,7 @@ fn check_forecast(pair: Pair) {
     == later.filter_map(id => walk_in(seconds, id))
 
   for cab in Cab.all {
-    if pair.expected.is_busy(cab) and seconds.find_where(one => one.idle.has(cab)) is some(i) {
-      lift = forecast.lifts.get(cab) else panic("a crane's last order isn't in the forecast")
-      expect (lift.ticks, model.cubes_of(lift.load)) == (i + 1, seconds[i].loads[Int(cab)])
-      expect seconds[i].events.has(:reports(cab, without_cause(lift.report)))
-    } else {
-      expect not forecast.lifts.has(cab)
-    }
-
-    last = seconds[seconds.size - 1]
-    expect forecast.left_waiting.get(cab).map(load => model.cubes_of(load))
-      == if last.at_cue.has(cab) { last.loads[Int(cab)] } else { none }
-
-    bang = seconds.find_where(one => not one.idle.has(cab) and one.has_bang_from(cab))
-    expect forecast.bangs.get(cab) == bang.map(index => index + 1)
+    check_lift(forecast.lift(cab), cab, pair.expected.is_busy(cab), seconds)
 
     listed = List.filled_by(pair.real.arrivals.size, id => id).filter(id => {
       ids.has(id) or seconds.any(one => not one.idle.has(cab) and one.events.has(:boards(id, cab)))

@@ -269,7 +269,7 @@ pub fn Game.tick(edit self, edit tx: Tx) {
   if @night.is_over() { @begin_next_night(edit tx) }
 
   outlook = forecast.of(@night)
-  if @night.now % night.ticks_per_step == 0 {
+  if @night.is_time_to_step() {
     for name in @crew.watcher_names() {
       @crew.tell(edit tx, name, board.draw(@night, outlook, @cabs, name))
     }

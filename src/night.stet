@@ -8,7 +8,7 @@ import ./site { Noise, Site, Sleeper }
 import ./space { Square }
 
 pub const dawn = 360  // in ticks
-pub const ticks_per_step = 3
+const ticks_per_step = 3
 const first_arrival = 15
 const last_arrival = dawn - 60
 
@@ -113,6 +113,8 @@ pub fn Night.load(self, cab: Cab) -> Girder { @site.girders[@crane(cab).load] }
 
 pub fn Night.is_idle(self, cab: Cab) -> Bool { @crane(cab).orders.is_empty() }
 
+pub fn Night.is_time_to_step(self) -> Bool { @now % ticks_per_step == 0 }
+
 pub fn Night.is_over(self) -> Bool {
   @now >= dawn or (@arrived == @arrivals.size and @site.sleepers.is_empty())
 }
@@ -178,7 +180,7 @@ pub fn Night.tick(edit self) -> List<Event> {
   var events = List<Event>()
   @now += 1
   for cab in Cab.all { @work(cab, edit events) }
-  if @now % ticks_per_step == 0 { @walk_everyone(edit events) }
+  if @is_time_to_step() { @walk_everyone(edit events) }
   @admit_next(edit events)
   prove is_scored(old @tally, [], @tally, events)  // Without this, the proof needs a long search.
   if @now == dawn { @clear_site(edit events) }

@@ -12,11 +12,11 @@ pub data Reply {
 // The two nights are the same but for this crane's orders.
 pub fn of(before: Night, after: Night, cab: Cab) -> Reply {
   (expected, outlook) = (forecast.of(before), forecast.of(after))
-  var news = "crane {cab.letter} {words.intention(after, outlook, cab)}."
+  var news = "crane {cab.letter} {words.intention(outlook.lift(cab))}."
   for other in Cab.all {
     // It's the words that are compared, so that a warning never just repeats the old forecast.
-    intention = words.intention(after, outlook, other)
-    if other != cab and intention != words.intention(before, expected, other) {
+    intention = words.intention(outlook.lift(other))
+    if other != cab and intention != words.intention(expected.lift(other)) {
       news.add("\n! That changes crane {other.letter}: it {intention}.")
     }
   }

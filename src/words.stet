@@ -1,6 +1,6 @@
 // Puts events and forecasts into words. A tick is called a second.
 import ./crane { BadOrder, Count, Order, Report }
-import ./forecast { Forecast, Lift, Walk }
+import ./forecast { Lift, LiftEnd, Walk }
 import ./girder { Girder }
 import ./jib
 import ./layout { Cab }
@@ -93,30 +93,26 @@ pub fn bad_order(bad: BadOrder) -> Text {
 }
 
 // What a crane is going to do, to follow its name.
-pub fn intention(tonight: Night, outlook: Forecast, cab: Cab) -> Text {
-  bang = outlook.bangs.get(cab).map(ticks => ", with a BANG in {ticks}s") else ""
-  end_of_orders(tonight, outlook, cab) + bang
+pub fn intention(lift: Lift) -> Text {
+  bang = lift.bang.map(ticks => ", with a BANG in {ticks}s") else ""
+  end_of_orders(lift.end) + bang
 }
 
-fn end_of_orders(tonight: Night, outlook: Forecast, cab: Cab) -> Text {
-  if outlook.lifts.get(cab) is some(planned) { return lift(planned) }
-  if outlook.left_waiting.get(cab) is some(load) {
-    return "will still be waiting at {position(load)} when the night ends"
+fn end_of_orders(end: LiftEnd) -> Text {
+  match end {
+    :idle(load) => "is still, at {position(load)}"
+    :runs_out(ticks, report, load) => "{foretold(report)} at {position(load)} in {ticks}s"
+    :left_waiting(load) => "will still be waiting at {position(load)} when the night ends"
+    :busy => "will be busy for the rest of the night"
   }
-
-  if not tonight.is_idle(cab) { return "will be busy for the rest of the night" }
-
-  "is still, at {position(tonight.load(cab))}"
 }
 
-fn lift(planned: Lift) -> Text {
-  ending = match planned.report {
+fn foretold(report: Report) -> Text {
+  match report {
     :finished => "will be"
     :stopped(cause) => "will STOP short of {obstacle(cause)},"
     :landed_hard(_) => "will land hard"
   }
-
-  "{ending} at {position(planned.load)} in {planned.ticks}s"
 }
 
 // Such as "Mo, at c3 level 3 going east: FALLS off e3 in 9s".

@@ -79,7 +79,7 @@ test "any orders that are shown can be typed again" (first: Order, rest: List<Or
 fn intention_after(line: Str) -> Text {
   var tonight = Night(night.schedule(1, 48))
   tonight.add_orders(:a, parse_orders(line))
-  intention(tonight, forecast.of(tonight), :a)
+  intention(forecast.of(tonight).lift(:a))
 }
 
 // This night ends after 270 seconds.
