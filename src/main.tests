@@ -9,16 +9,21 @@ type LineSize = Int where 0 <= it <= 400
 
 const mo_falls = "  Mo, due at a3 level 3 in 15s: FALLS off e3 in 30s"
 
-fn with_server(scenario: fn()) {
-  scenarios.run(main, settings: ["--listen", "127.0.0.1:8090", "--seed", "1"], scenario)
+// A game second is long by default, so that all the lines between two waits are sent within one.
+const slow_tick = 10s
+const slow_clock: List<Text> = ["--seed", "1", "--tick", "{slow_tick}"]
+
+// These options are for a test of real time, where ticks should come as they do in play.
+const real_clock: List<Text> = ["--seed", "1"]
+
+fn with_server(options: [Text] = slow_clock, scenario: fn()) {
+  address: List<Text> = ["--listen", "127.0.0.1:8090"]
+  scenarios.run(main, settings: address + options, scenario)
 }
 
-// A game second is long here, so that several lines can be sent within it.
-const slow_tick = 10s
-
-fn with_slow_server(scenario: fn()) {
-  settings: List<Text> = ["--listen", "127.0.0.1:8090", "--seed", "1", "--tick", "{slow_tick}"]
-  scenarios.run(main, settings: settings, scenario)
+// Lets game seconds pass on the slow clock. One wait of over ten minutes would jump past some.
+fn wait_ticks(count: Size) {
+  for _ in 0..count { wait(slow_tick) }
 }
 
 // Sends text on the named connection, which stays open, and returns what arrives at once.
@@ -198,7 +203,7 @@ test "a visit lasts for all its lines' pauses, however it ends" (visit: Visit, l
     },
   ]
 
-  with_server(() => {
+  with_server(real_clock, () => {
     clock_in(["ann"])
     since = checkpoint()
     _ = write_bytes_until("bob", "{lines.join("\n")}\n", 1m, reply => {
@@ -247,7 +252,7 @@ test "news doesn't let a player's lines through any faster" with scenarios {
 }
 
 test "a shutdown doesn't wait for an idle player" with scenarios {
-  with_server(() => {
+  with_server(real_clock, () => {
     clock_in(["ann"])
     since = checkpoint()
     send_sigterm()
@@ -259,11 +264,11 @@ test "a shutdown doesn't wait for an idle player" with scenarios {
 test "time passes only while someone is in a cab" with scenarios {
   with_server(() => {
     clock_in(["ann"])
-    wait(1m)
+    wait_ticks(60)
     expect send("ann", "\n").contains("Dawn in 360s. 0 in bed, 0 in the net. Time stands still")
 
     expect send("ann", "crane a\n") == "* ann takes crane A.\n"
-    wait(31s)
+    wait_ticks(31)
     expect receive("ann") == """
       * Mo drifts out of the north-west door at a3, on level 3.
       ! Mo, at c3 level 3 going east: FALLS off e3 in 9s
@@ -274,17 +279,19 @@ test "time passes only while someone is in a cab" with scenarios {
     expect send("ann", "leave\n") == "* ann climbs down from crane A.\n"
     board = send("ann", "look\n")
     expect board.contains("0 in bed, 1 in the net.")
-    wait(1m)
+    wait_ticks(60)
     expect send("ann", "look\n") == board
   })
 }
 
-test "--tick sets how long a game second lasts, and no seed is needed" with scenarios {
-  scenarios.run(main, settings: ["--listen", "127.0.0.1:8090", "--tick", "2s"], () => {
+test "a game second lasts a real one, or as long as --tick says, and no seed is needed"
+    with scenarios {
+  (options, seconds): (List<Text>, Int) = each(([], 30), (["--tick", "2s"], 15))
+  with_server(options, () => {
     clock_in(["ann"])
     _ = send("ann", "crane a\n")
-    wait(20s)
-    expect seconds_to_dawn("ann") == 350
+    wait(30s)
+    expect seconds_to_dawn("ann") == 360 - seconds
   })
 }
 
@@ -309,29 +316,25 @@ fn seconds_to_dawn(viewer: Str) -> Int {
   rest.cut('s').0.to_int() else panic("the time isn't a number")
 }
 
-// Returns just after the tick that leaves this many seconds on bob's board.
-fn wait_until_dawn_is_in(seconds: Int) {
-  wait(1s * (seconds_to_dawn("bob") - seconds - 1))
-  while seconds_to_dawn("bob") > seconds {}
-}
-
 test "an operator is relieved 120 seconds after their last order, and no sooner" with scenarios {
   last_line = each("wait\n", "stop\n", "crane a\n")
   with_server(() => {
     clock_in(["ann", "bob"])
     _ = send("ann", "crane a\n")
-    wait_until_dawn_is_in(230)
+    wait_ticks(130)
     _ = send("ann", last_line)
     expect send("bob", "crane a\n").contains("? Someone else is working crane A.")
 
     // A look, a word, a trial or a refused line isn't an order.
-    wait_until_dawn_is_in(200)
+    wait_ticks(30)
     expect send("ann", "look\nsay hi\nto w1\n").contains("? Your hook can't get to w1.")
     expect send("ann", "try a raise\n").contains("If so, crane A")
 
-    wait_until_dawn_is_in(111)
+    wait_ticks(89)
+    expect seconds_to_dawn("bob") == 360 - 130 - 119
     expect send("bob", "crane a\n") == "? Someone else is working crane A.\n"
-    wait_until_dawn_is_in(110)
+    wait_ticks(1)
+    expect seconds_to_dawn("bob") == 360 - 130 - 120
     expect send("bob", "crane a\n") == "* bob takes crane A.\n"
     expect send("ann", "raise\n").ends_with("? Take a crane first, as in: crane a\n")
   })
@@ -345,7 +348,7 @@ test "a player bridges the first gap, and the sleeper gets to bed" with scenario
     expect reply.starts_with("* ann: crane A will be at g3 level 3 east-west in 9s.\n")
     expect reply.ends_with(": boards A in 30s, reaches the bed at l3 in 48s\n")
 
-    wait(50s)
+    wait_ticks(50)
     expect receive("ann") == """
       * Crane A is still, at g3 level 3 east-west.
       * Mo drifts out of the north-west door at a3, on level 3.
@@ -379,7 +382,7 @@ test "two cranes that are sent to one square at once never both get there" with 
     names: List<Text> = ["a", "b"]
     clock_in(names)
     _ = simulate(only: [], () => tasks.map(names, name => send(name, "crane {name}\nto i5\n")))
-    wait(5s)
+    wait_ticks(5)
     heard = receive("a")
     expect heard.contains("Crane A stops short of B's girder, at h5 level 5 east-west.")
     expect heard.contains("Crane B stops short of A's girder, at k5 level 5 east-west.")
@@ -393,7 +396,7 @@ test "only an operator gives orders, and a refused line changes nothing" with sc
     _ = receive("bob")
     expect send("bob", "stop\n") == "? Take a crane first, as in: crane a\n"
     expect send("ann", "stop, to w1\n").starts_with("? Your hook can't get to w1.")
-    wait(9s)
+    wait_ticks(9)
     expect receive("ann") == "* Crane A is still, at f5 level 6 east-west.\n"
   })
 }
@@ -408,7 +411,7 @@ test "operators who give orders at once each drive only their own crane" with sc
     ]
 
     _ = simulate(only: [], () => tasks.map(lines, ((name, text)) => send(name, text)))
-    wait(9s)
+    wait_ticks(9)
     expect send("ann", "look\n").contains("""
       Crane A (bob): f5 level 4 east-west
       Crane B (cat): l5 level 5 east-west
@@ -421,9 +424,9 @@ test "a stop halts a crane where it is" with scenarios {
   with_server(() => {
     clock_in(["ann"])
     _ = send("ann", "crane a\nlower 4\n")
-    wait(4s)
+    wait_ticks(4)
     expect send("ann", "stop\n").starts_with("* ann: crane A is still, at f5 level 4 east-west.\n")
-    wait(8s)
+    wait_ticks(8)
     expect send("ann", "look\n").contains("Crane A (ann): f5 level 4 east-west\n")
   })
 }
@@ -432,7 +435,7 @@ test "a night ends with its score, and the next starts afresh" with scenarios {
   with_server(() => {
     clock_in(["ann"])
     _ = send("ann", "crane a\nto g3, level 3, wait 45, raise 1\n")
-    wait(275s)  // The last sleeper comes at 255s, and falls at 270s.
+    wait_ticks(275)  // The last sleeper comes at 255s, and falls at 270s.
     expect receive("ann").contains("""
       * Night 1 is over: 1 in bed, 5 in the net.
       * The day shift has parked the cranes. Night 2 brings a sleeper every 48s.
@@ -446,7 +449,7 @@ test "a watcher is sent the board at every footstep, until they stop or go" with
     clock_in(["ann", "bob"])
     _ = send("bob", "watch\n")
     _ = send("ann", "crane a\n")
-    wait(9s)
+    wait_ticks(9)
     expect receive("bob").count("Dawn in") == 3
     expect receive("ann") == ""
 
@@ -454,13 +457,13 @@ test "a watcher is sent the board at every footstep, until they stop or go" with
     _ = send("ann", "watch\n")
     _ = send("bob", "crane b\n")
     close("ann")
-    wait(9s)
+    wait_ticks(9)
     expect receive("bob").count("Dawn in") == 0
   })
 }
 
 test "a player who stops reading is dropped, and holds nobody up" with scenarios {
-  with_server(() => {
+  with_server(real_clock, () => {
     clock_in(["ann", "bob"])
     _ = send("bob", "watch\n")
     _ = send("ann", "crane a\n")
@@ -473,7 +476,7 @@ test "a player who stops reading is dropped, and holds nobody up" with scenarios
 // News that waited for a player who is reading would count toward their being too far behind.
 test "whatever a player last typed, news reaches them at once" (size: LineSize) with scenarios {
   start = each("say hi", "look", "wait", "nonsense")
-  with_server(() => {
+  with_server(real_clock, () => {
     clock_in(["ann", "bob"])
     _ = send("ann", "crane a\n{start.pad_end(size)}\n")
     _ = send("bob", "say news\n")
@@ -482,7 +485,7 @@ test "whatever a player last typed, news reaches them at once" (size: LineSize) 
 }
 
 test "a reply says when cues will be met, or that one never will" with scenarios {
-  with_slow_server(() => {
+  with_server(() => {
     clock_in(["ann"])
     _ = send("ann", "crane a\n")
     expect send("ann", "to g3, level 3, wait rider, wait clear, raise\n") == """
@@ -501,7 +504,7 @@ test "a reply says when cues will be met, or that one never will" with scenarios
 }
 
 test "a reply warns of a bang along the way" with scenarios {
-  with_slow_server(() => {
+  with_server(() => {
     clock_in(["ann"])
     _ = send("ann", "crane a\n")
     expect send("ann", "drop, level 3\n")
@@ -521,7 +524,7 @@ fn fill_cabs(lines: [(Str, Str)]) {
 }
 
 test "a line that would close a circle is refused whole" with scenarios {
-  with_slow_server(() => {
+  with_server(() => {
     fill_cabs([("c", "wait 5"), ("b", "wait crane c"), ("a", "raise, wait crane b")])
     board = send("c", "look\n")
     expect board.contains("in 5s\n  orders: wait 5\nMo,")
@@ -538,7 +541,7 @@ test "a line that would close a circle is refused whole" with scenarios {
 }
 
 test "of three operators who make a circle at once, one is refused" with scenarios {
-  with_slow_server(() => {
+  with_server(() => {
     fill_cabs([])
     waits: List<(Text, Text)> = [("a", "b"), ("b", "c"), ("c", "a")]
     replies = simulate(only: [], () => {
@@ -557,27 +560,27 @@ const ottos_ride = """
   """
 
 test "a lift waits for a later sleeper, and takes him to bed" with scenarios {
-  with_slow_server(() => {
+  with_server(() => {
     clock_in(["ann", "bob"])
     _ = send("ann", "crane c\n")
     expect send("ann", "to q3, wait rider, lower 2\n") == "* ann: {ottos_ride}"
     expect not send("ann", "look\n").contains("Otto")
 
-    wait(slow_tick * 60)
+    wait_ticks(60)
     expect seconds_to_dawn("ann") == 300
     expect send("ann", "look\n")
       .contains("\n  will be at q3 level 3 east-west in 72s\n  orders: wait rider, lower 2\n")
 
-    wait(slow_tick * 69)
+    wait_ticks(69)
     expect seconds_to_dawn("ann") == 231
     expect send("ann", "look\n").contains("\n  orders: lower\n")
 
     // Neither the wait nor its end has restarted ann's 120 seconds.
     expect send("bob", "crane c\n").ends_with("* bob takes crane C.\n")
 
-    wait(slow_tick * 14)
+    wait_ticks(14)
     expect not receive("ann").contains("Otto curls up")
-    wait(slow_tick)
+    wait_ticks(1)
     expect receive("ann") == "* Otto curls up in the bed at l3. Zzz.\n"
   })
 }
@@ -589,7 +592,7 @@ const spoiled_move = """
   """
 
 test "everyone is told when a line spoils another crane's move, or mends it" with scenarios {
-  with_slow_server(() => {
+  with_server(() => {
     fill_cabs([("c", "to q3")])
     expect send("b", "to n11, level 2\n") == "* b: {spoiled_move}{mo_falls}\n"
     expect receive("a") == "* b: {spoiled_move}" and receive("c") == "* b: {spoiled_move}"
@@ -605,7 +608,7 @@ test "everyone is told when a line spoils another crane's move, or mends it" wit
 }
 
 test "two cranes that wait for a third start in their own turns, with no warning" with scenarios {
-  with_slow_server(() => {
+  with_server(() => {
     fill_cabs([("b", "raise")])
     for name in ["a", "c"] { _ = send(name, "wait crane b, raise\n") }
     expect receive("b") == """
@@ -621,14 +624,14 @@ test "a newcomer can try a ride from no cab, unseen, while time stands still" wi
     clock_in(["ann", "bob"])
     board = send("ann", "look\n")
     expect send("ann", "try c to q3, wait rider, lower 2\n") == "If so, {ottos_ride}"
-    wait(1m)
+    wait_ticks(60)
     expect receive("bob") == ""
     expect send("ann", "look\n") == board
   })
 }
 
 test "only the player who tries a line sees its warning" with scenarios {
-  with_slow_server(() => {
+  with_server(() => {
     fill_cabs([("c", "to q3")])
     expect send("b", "try b to n11, level 2\n") == "If so, {spoiled_move}{mo_falls}\n"
     expect receive("c") == ""
@@ -637,7 +640,7 @@ test "only the player who tries a line sees its warning" with scenarios {
 
 test "a bad cue or trial is refused, and changes nothing" with scenarios {
   cues: List<Text> = ["wait rider 2", "wait crane", "wait crane d"]
-  with_slow_server(() => {
+  with_server(() => {
     fill_cabs([("a", "wait 5")])
     board = send("a", "look\n")
     for line in cues + ["try", "try a", "try to g3", "try a quit", "try a to w1"] {
@@ -651,11 +654,6 @@ test "a bad cue or trial is refused, and changes nothing" with scenarios {
 
 const no_trial = "? Try some orders first, as in: try a to g3, level 3\n"
 
-// In one wait of over ten minutes, the clock would jump past some of the slow server's ticks.
-fn wait_ticks(count: Size) {
-  for _ in 0..count { wait(slow_tick) }
-}
-
 test "go gives a tried ride from no cab, once, while time stands still" with scenarios {
   with_server(() => {
     clock_in(["ann", "bob"])
@@ -663,7 +661,7 @@ test "go gives a tried ride from no cab, once, while time stands still" with sce
     expect send("ann", "go\n") == "* ann: {ottos_ride}"
     expect receive("bob") == "* ann: crane C will be at q3 level 3 east-west in 132s.\n"
 
-    wait(1m)
+    wait_ticks(60)
     board = send("ann", "look\n")
     expect board.contains("Dawn in 360s. 0 in bed, 0 in the net. Time stands still")
     expect board.contains("""
@@ -677,7 +675,7 @@ test "go gives a tried ride from no cab, once, while time stands still" with sce
 }
 
 test "a two-crane lift can be set up before the clock starts" with scenarios {
-  with_slow_server(() => {
+  with_server(() => {
     clock_in(["ann"])
     _ = send("ann", "try c to q11, level 2\n")
     expect send("ann", "go\n")
@@ -696,7 +694,7 @@ test "a two-crane lift can be set up before the clock starts" with scenarios {
 }
 
 test "go is answered as of now, and restarts the 120 seconds in another cab" with scenarios {
-  with_slow_server(() => {
+  with_server(() => {
     clock_in(["ann", "bob"])
     expect send("ann", "crane b\ntry a to g3, level 3\n").contains("reaches the bed at l3")
     wait_ticks(24)
@@ -735,7 +733,7 @@ test "go gives the player's own latest trial that wasn't refused, stop and all" 
 }
 
 test "everyone is told when a go spoils a move that was ordered since the trial" with scenarios {
-  with_slow_server(() => {
+  with_server(() => {
     clock_in(["ann", "bob"])
     _ = send("ann", "try b to n11, level 2\n")
     _ = send("bob", "crane c\nto q3\n")
@@ -746,7 +744,7 @@ test "everyone is told when a go spoils a move that was ordered since the trial"
 }
 
 test "a go that no longer fits is refused, and works once there's room" with scenarios {
-  with_slow_server(() => {
+  with_server(() => {
     clock_in(["ann"])
     _ = send("ann", "crane a\ntry a wait{", wait".repeat(31)}\n")
     _ = send("ann", "raise\n")
@@ -787,7 +785,7 @@ test "a trial leaves with its player, whether they quit or hang up" with scenari
 }
 
 test "go can't drive a crane that someone else is working, until they've dozed off" with scenarios {
-  with_slow_server(() => {
+  with_server(() => {
     clock_in(["ann", "bob"])
     _ = send("bob", "crane a\nwait rider\n")
     expect send("ann", "try a stop, raise\n").contains("If so, crane A")
@@ -808,7 +806,7 @@ test "go can't drive a crane that someone else is working, until they've dozed o
 }
 
 test "players who try and go at once each give their own line, once" with scenarios {
-  with_slow_server(() => {
+  with_server(() => {
     clock_in(["ann", "bob", "cat"])
     lines: List<(Text, Text)> = [("ann", "a raise"), ("bob", "b lower"), ("cat", "c wait 5")]
     replies = simulate(only: [], () => {
@@ -822,7 +820,7 @@ test "players who try and go at once each give their own line, once" with scenar
 }
 
 test "of three players whose goes make a circle at once, one is refused" with scenarios {
-  with_slow_server(() => {
+  with_server(() => {
     names: List<Text> = ["a", "b", "c"]
     clock_in(names)
     for i, name in names {
@@ -835,7 +833,7 @@ test "of three players whose goes make a circle at once, one is refused" with sc
 }
 
 test "a go that races someone into the cab comes first or is refused" with scenarios {
-  with_slow_server(() => {
+  with_server(() => {
     clock_in(["ann", "bob", "cat"])
     _ = send("ann", "try a raise\n")
     lines: List<(Text, Text)> = [("ann", "go\n"), ("bob", "crane a\n")]
@@ -857,7 +855,7 @@ test "everyone is warned when a teammate's orders spoil a later sleeper's ride" 
     ! Otto, due at w3 level 5 in 111s: boards C in 126s, FALLS off p3 in 138s
 
     """
-  with_slow_server(() => {
+  with_server(() => {
     fill_cabs([("c", "to q3, wait rider, lower 2")])
     expect send("b", "try b wait 20, to n3, level 4\n") == "If so, {news}{mo_falls}\n"
     expect receive("c") == ""
@@ -880,7 +878,7 @@ test "everyone is warned when a ride is blocked, or called off" with scenarios {
     ("ann", "bob", "stop", "* ann: crane C is still, at r9 level 5 east-west."),
   )
   otto_falls = "! Otto, due at w3 level 5 in 111s: FALLS off s3 in 126s"
-  with_slow_server(() => {
+  with_server(() => {
     clock_in(["ann", "bob"])
     _ = send("ann", "crane c\nwait 30, to q3, wait rider, lower 2\n")
     _ = send("bob", "try b to o7\n")
@@ -897,7 +895,7 @@ test "everyone is warned when a late order makes a sleeper fall within 9 seconds
     ! Mo, at d3 level 3 going east: FALLS off e3 in 9s
 
     """
-  with_slow_server(() => {
+  with_server(() => {
     clock_in(["ann", "bob"])
     _ = send("ann", "try a {bridge}\ngo\ncrane b\n")
     wait_ticks(24)
@@ -921,7 +919,7 @@ test "a level or a to that a drop has met takes no time" with scenarios {
 }
 
 test "a crane that waits for a drop and a met level is in time for Mo" with scenarios {
-  with_slow_server(() => {
+  with_server(() => {
     clock_in(["ann"])
     expect send("ann", "try a wait 27, drop, level 1\ngo\n")
       .contains("* ann: crane A will land hard at f5 level 1 east-west in 28s.\n")
@@ -965,14 +963,14 @@ test "a refusal says what was wrong, and nothing else" with scenarios {
     ("wait crane", "Say which crane, as in: wait crane b"),
     ("try a to w1", "Your hook can't get to w1. It reaches 2 to 5 squares from the mast."),
   )
-  with_slow_server(() => {
+  with_server(() => {
     clock_in(["ann"])
     expect send("ann", "{line}\n") == "? {reason}\n"
   })
 }
 
 test "a question mark asks for help, and a first watch says how to stop" with scenarios {
-  with_slow_server(() => {
+  with_server(() => {
     clock_in(["ann"])
     help = send("ann", "help\n")
     expect help.contains("Orders queue up.") and send("ann", "?\n") == help
@@ -981,7 +979,7 @@ test "a question mark asks for help, and a first watch says how to stop" with sc
 }
 
 test "a rider is woken by a second bang, as the trial warned" with scenarios {
-  with_slow_server(() => {
+  with_server(() => {
     clock_in(["ann"])
     _ = send("ann", "try a to g3, level 3\ngo\n")
     expect send("ann", "try a wait rider, raise, drop, raise, drop, raise\n") == """
@@ -1004,7 +1002,7 @@ test "a rider is woken by a second bang, as the trial warned" with scenarios {
 }
 
 test "a rider who's spun all night is still out at dawn, as the trial warned" with scenarios {
-  with_slow_server(() => {
+  with_server(() => {
     clock_in(["ann"])
     _ = send("ann", "try a to g3, level 3\ngo\n")
     spin = "wait rider, lower, to h3, wait 2" + ", turn right 99".repeat(4)
@@ -1026,7 +1024,7 @@ test "a rider who's spun all night is still out at dawn, as the trial warned" wi
 }
 
 test "a fall that was already within 9 seconds gets no second warning" with scenarios {
-  with_slow_server(() => {
+  with_server(() => {
     clock_in(["ann", "bob"])
     _ = send("ann", "try a to f4, turn left, level 3\ngo\ncrane a\n")
     wait_ticks(23)
@@ -1046,7 +1044,7 @@ test "a fall that was already within 9 seconds gets no second warning" with scen
 }
 
 test "a later sleeper is covered only if they were to board a crane with orders" with scenarios {
-  with_slow_server(() => {
+  with_server(() => {
     clock_in(["ann"])
     _ = send("ann", "try c to q11, level 2\ngo\n")
     _ = send("ann", "try b wait crane c, to n11, level 2\ngo\n")
@@ -1069,14 +1067,14 @@ test "a met level takes a second only if the crane is given nothing else" with s
     ("a stop, level 5", "A will be at f5 level 5 east-west in 1s"),
     ("a level 5, raise", "A will be at f5 level 6 east-west in 3s"),
   )
-  with_slow_server(() => {
+  with_server(() => {
     clock_in(["ann"])
     expect send("ann", "try {line}\n") == "If so, crane {ending}.\n{mo_falls}\n"
   })
 }
 
 test "a lone met level holds back an earlier letter that waits for it" with scenarios {
-  with_slow_server(() => {
+  with_server(() => {
     clock_in(["ann"])
     _ = send("ann", "try b level 5\ngo\n")
     expect send("ann", "try a wait crane b, raise\n")
@@ -1091,7 +1089,7 @@ test "a reply names the bolted girder or the bed that will stop a crane" with sc
     ("level 3, to m3", "a bolted girder, at m4 level 3 east-west in 9s"),
     ("level 2, to j7", "the bed at j7, at j6 level 2 east-west in 13s"),
   )
-  with_slow_server(() => {
+  with_server(() => {
     clock_in(["ann"])
     expect send("ann", "try b {line}\n")
       == "If so, crane B will STOP short of {ending}.\n{mo_falls}\n"
@@ -1099,7 +1097,7 @@ test "a reply names the bolted girder or the bed that will stop a crane" with sc
 }
 
 test "a shutdown says good night to everyone, named or not" with scenarios {
-  with_slow_server(() => {
+  with_server(() => {
     clock_in(["ann"])
     _ = receive("nameless")
     since = checkpoint()
@@ -1112,5 +1110,5 @@ test "a shutdown says good night to everyone, named or not" with scenarios {
 test "a bad option exits with 2, and a port that's in use with 1" with scenarios {
   (arguments, code) =
     each(("--listen 127.0.0.1:8091 --tick 0s", 2), ("--seed 1", 2), ("--listen 127.0.0.1:8090", 1))
-  with_slow_server(() => { expect run_command(arguments).exit_code == code })
+  with_server(() => { expect run_command(arguments).exit_code == code })
 }
