@@ -1,57 +1,45 @@
-// These tests run the real main on a simulated network and clock, so a wait takes no time and a
-// race can be repeated.
+// A scene runs the real main on a simulated network and clock, so a wait takes no time and a race
+// can be repeated. This file has what scenes share, and those about starting and stopping. The rest
+// are in scenes/, by subject.
 import tasks
-import server/scenarios {
-  checkpoint, close, run_command, send_sigterm, wait, write_bytes, write_bytes_until,
-}
-
-type LineSize = Int where 0 <= it <= 400
-
-const mo_falls = "  Mo, due at a3 level 3 in 15s: FALLS off e3 in 30s"
+import server/scenarios { checkpoint, close, run_command, send_sigterm, wait, write_bytes }
 
 // A game second is long by default, so that all the lines between two waits are sent within one.
 const slow_tick = 10s
 const slow_clock: List<Text> = ["--seed", "1", "--tick", "{slow_tick}"]
 
 // These options are for a test of real time, where ticks should come as they do in play.
-const real_clock: List<Text> = ["--seed", "1"]
+pub const real_clock: List<Text> = ["--seed", "1"]
 
-fn with_server(options: [Text] = slow_clock, scenario: fn()) {
+// What a reply says of Mo if nobody has helped him, and of the ride that gets Otto to bed.
+pub const mo_falls = "  Mo, due at a3 level 3 in 15s: FALLS off e3 in 30s"
+
+pub const ottos_ride = """
+  crane C will be at q3 level 3 east-west in 132s.
+  {mo_falls}
+    Otto, due at w3 level 5 in 111s: boards C in 126s, reaches the bed at l3 in 144s
+
+  """
+
+pub fn with_server(options: [Text] = slow_clock, scenario: fn()) {
   address: List<Text> = ["--listen", "127.0.0.1:8090"]
   scenarios.run(main, settings: address + options, scenario)
 }
 
 // Lets game seconds pass on the slow clock. One wait of over ten minutes would jump past some.
-fn wait_ticks(count: Size) {
+pub fn wait_ticks(count: Size) {
   for _ in 0..count { wait(slow_tick) }
 }
 
 // Sends text on the named connection, which stays open, and returns what arrives at once.
-fn send(connection: Str, text: Str) -> Text {
+pub fn send(connection: Str, text: Str) -> Text {
   write_bytes(connection, text, 200ms).bytes().utf8_lossy()
 }
 
-fn receive(connection: Str) -> Text { send(connection, "") }
-
-// The milliseconds that each further copy of a line takes to be answered, to the nearest one.
-// Timing one copy too leaves out the time that a scene spends listening for more. That varies by
-// several milliseconds, so `count` has to be large.
-fn ms_per_line(connection: Str, line: Str, answer: Str, count: Size) -> Int {
-  times = [1, count].map(copies => {
-    wait(1s)
-    since = checkpoint()
-    _ = write_bytes_until(connection, "{line}\n".repeat(copies), 1m, reply => {
-      reply.bytes().utf8_lossy().count(answer) == copies
-    })
-
-    checkpoint().at - since.at
-  })
-
-  (times[1] - times[0] + (count - 1) / 2) / (count - 1)
-}
+pub fn receive(connection: Str) -> Text { send(connection, "") }
 
 // Connects each player under their own name, and skips the greetings.
-fn clock_in(names: [Text]) {
+pub fn clock_in(names: [Text]) {
   for name in names {
     expect send(name, "{name}\n").contains("* {name} clocks in.\n")
   }
@@ -59,196 +47,36 @@ fn clock_in(names: [Text]) {
   for name in names { _ = receive(name) }
 }
 
-test "players hear each other come, talk and go" with scenarios {
-  with_server(() => {
-    clock_in(["ann", "bob"])
-    expect send("ann", "SAY Mind the Gap\r\n") == "<ann> Mind the Gap\n"
-    expect receive("bob") == "<ann> Mind the Gap\n"
-
-    reply = write_bytes("ann", "quit\n", 1s)
-    expect reply.bytes() == "Good night.\n"
-    expect reply.is_closed()
-    expect receive("bob") == "* ann clocks out.\n"
-  })
+// Seats a player in each cab, under its letter, and has them give these orders.
+pub fn fill_cabs(lines: [(Str, Str)]) {
+  names: List<Text> = ["a", "b", "c"]
+  clock_in(names)
+  for name in names { _ = send(name, "crane {name}\n") }
+  for (name, line) in lines { expect send(name, "{line}\n").contains("* {name}: crane") }
+  for name in names { _ = receive(name) }
 }
 
-test "a bad name is asked for again, and a name is free once its player has gone" with scenarios {
-  with_server(() => {
+pub fn seconds_to_dawn(viewer: Str) -> Int {
+  board = send(viewer, "look\n")
+  rest = board.cut_text("Dawn in ").1 else panic("the board doesn't show the time")
+  rest.cut('s').0.to_int() else panic("the time isn't a number")
+}
+
+test "a game second lasts a real one, or as long as --tick says, and no seed is needed"
+    with scenarios {
+  (options, seconds): (List<Text>, Int) = each(([], 30), (["--tick", "2s"], 15))
+  with_server(options, () => {
     clock_in(["ann"])
-    expect send("other", "a b\n").ends_with("letters or digits.\nWhat's your name?\n")
-    expect send("other", "ANN\n") == "? That name is taken.\nWhat's your name?\n"
-    close("ann")
-    _ = receive("other")
-    expect send("other", "ann\n").contains("* ann clocks in.\n")
-  })
-}
-
-test "a name has to come within a minute, whatever is sent meanwhile" with scenarios {
-  (delay, is_in_time) = each((29s, true), (31s, false))
-  meanwhile = each("", "a b\n", "a")
-  with_server(() => {
-    expect receive("slow") == "DON'T WAKE THE SLEEPWALKER\nWhat's your name?\n"
+    _ = send("ann", "crane a\n")
     wait(30s)
-    _ = send("slow", meanwhile)
-    wait(delay)
-    reply = write_bytes("slow", "nn\n", 200ms)
-    expect reply.bytes().contains("nn clocks in.") == is_in_time
-    expect reply.is_closed() != is_in_time
+    expect seconds_to_dawn("ann") == 360 - seconds
   })
 }
 
-test "a name that's queued behind a minute of bad ones is too late" with scenarios {
-  with_server(() => {
-    reply = write_bytes("slow", "a b\n".repeat(2700) + "ann\n", 2m)
-    expect reply.is_closed() and not reply.bytes().contains("clocks in")
-  })
-}
-
-test "of the clients that ask for one name at once, one gets it" with scenarios {
-  with_server(() => {
-    replies = simulate(only: [], () => tasks.map_index(3, i => send("client-{i}", "ann\n")))
-    expect replies.count(reply => reply.contains("* ann clocks in.")) == 1
-    expect replies.count(reply => reply.contains("That name is taken.")) == 2
-  })
-}
-
-test "a control character reaches nobody, and an overlong line ends its connection" with scenarios {
-  with_server(() => {
-    clock_in(["ann", "bob"])
-    expect send("ann", "say \u{1b}[2J\n") == "? That line has a control character in it.\n"
-    expect send("ann", "say {"z".repeat(400)}\n") == "That line is too long. Goodbye.\n"
-    expect receive("bob") == "* ann clocks out.\n"
-  })
-}
-
-test "the longest line is 400 bytes" with scenarios {
-  with_server(() => {
-    clock_in(["ann"])
-    expect send("ann", "say {"z".repeat(396)}\n").starts_with("<ann> zzz")
-    wait(1s)
-    expect send("ann", "say {"z".repeat(397)}\n") == "That line is too long. Goodbye.\n"
-  })
-}
-
-test "a flood of lines is passed on at about 1 KB a second, and none is lost" with scenarios {
-  with_server(() => {
-    clock_in(["ann", "bob"])
-    _ = send("ann", "say {"z".repeat(376)}\n".repeat(20))
-    wait(2s)
-    expect receive("bob").count("<ann>") == 6
-    wait(6s)
-    expect receive("bob").count("<ann>") == 14
-  })
-}
-
-test "a flood of tries at a taken name is answered at the same pace" with scenarios {
-  with_server(() => {
-    clock_in(["ann"])
-    _ = receive("other")
-    expect ms_per_line("other", "ann", "That name is taken.", 200) == 23
-  })
-}
-
-test "every line takes 20 ms and 1 ms a byte, whoever sends it" (size: LineSize) with scenarios {
-  (before, start, answer) = each(
-    ("", "a b", "? A name is"),
-    ("", "ann", "? That name is taken."),
-    ("bob\n", "say hi", "<bob> hi"),
-    ("bob\n", "nonsense", "? I don't understand"),
-    ("bob\n", "raise", "? Take a crane first"),
-    ("bob\n", "help", "Orders queue up."),
-  )
-
-  line = start.pad_end(size)
-  with_server(() => {
-    clock_in(["ann"])
-    _ = send("other", before)
-    expect ms_per_line("other", line, answer, 41) == 20 + line.size
-  })
-}
-
-test "an accepted name is welcomed at once, and holds back the next line" with scenarios {
-  with_server(() => {
-    welcome = send("ann", "{"ann".pad_end(400)}\nsay hi\n")
-    expect welcome.contains("Dawn in 360s.") and welcome.ends_with("* ann clocks in.\n")
-
-    // Each of these listens for 100 ms more than it's asked to.
-    expect write_bytes("ann", "", 190ms).bytes() == ""
-    expect receive("ann") == "<ann> hi\n"
-  })
-}
-
-type Ending = quits | hangs_up | overruns
-
-// The sizes of a visitor's lines: refused names, an accepted one, and others after it.
-data Visit { refused: List<LineSize>, name: LineSize, others: List<LineSize> }
-  where refused.size <= 3 and others.size <= 5
-
-fn Visit.lines(self) -> List<Text> {
-  names: List<Text> = ["a b", "ann"]
-  others: List<Text> = ["say hi", "nonsense", "crane b", "raise", "try a drop"]
-  List.filled_by(@refused.size, i => names[i % 2].pad_end(@refused[i]))
-    + ["bob".pad_end(@name)]
-    + List.filled_by(@others.size, i => others[i].pad_end(@others[i]))
-}
-
-test "a visit lasts for all its lines' pauses, however it ends" (visit: Visit, last: LineSize)
-    with scenarios {
-  ending = each(Ending.all)
-  lines = visit.lines() + [
-    match ending {
-      :quits => "quit".pad_end(last)
-      :hangs_up => "say bye".pad_end(last)
-      :overruns => "z".repeat(401)
-    },
-  ]
-
-  with_server(real_clock, () => {
-    clock_in(["ann"])
-    since = checkpoint()
-    _ = write_bytes_until("bob", "{lines.join("\n")}\n", 1m, reply => {
-      if ending is :hangs_up { reply.bytes().contains("<bob> bye") } else { reply.is_closed() }
-    })
-
-    if ending is :hangs_up {
-      close("bob")
-      _ = write_bytes_until("ann", "", 1m, reply => reply.bytes().contains("* bob clocks out."))
-    }
-
-    // The scene adds up to 300 ms, as it connects and listens for more.
-    pauses = lines.sum(line => 20 + min(line.size, 400))
-    expect pauses <= checkpoint().at - since.at <= pauses + 300
-  })
-}
-
-test "a quit's pause holds back nothing but the close" with scenarios {
-  with_server(() => {
-    clock_in(["ann", "bob"])
-    reply = write_bytes("bob", "{"quit".pad_end(400)}\n", 200ms)
-    expect reply.bytes() == "Good night.\n" and not reply.is_closed()
-    expect receive("ann") == "* bob clocks out.\n"
-  })
-}
-
-test "a name is held through its pause, even if news finds that its player has hung up"
-    with scenarios {
-  with_server(() => {
-    clock_in(["ann"])
-    _ = send("bob", "{"bob".pad_end(400)}\n")
-    close("bob")
-    expect send("ann", "say one\nsay two\n") == "* bob clocks in.\n<ann> one\n<ann> two\n"
-    wait(400ms)
-    expect receive("ann") == "* bob clocks out.\n"
-  })
-}
-
-test "news doesn't let a player's lines through any faster" with scenarios {
-  with_server(() => {
-    clock_in(["ann", "bob"])
-    _ = write_bytes("ann", "say {"z".repeat(376)}\n".repeat(20), 0s)
-    heard = write_bytes("bob", "say news\n".repeat(50), 2s).bytes().utf8_lossy()
-    expect (heard.count("<bob>"), heard.count("<ann>")) == (50, 4)  // in about 1.5s
-  })
+test "a bad option exits with 2, and a port that's in use with 1" with scenarios {
+  (arguments, code) =
+    each(("--listen 127.0.0.1:8091 --tick 0s", 2), ("--seed 1", 2), ("--listen 127.0.0.1:8090", 1))
+  with_server(() => { expect run_command(arguments).exit_code == code })
 }
 
 test "a shutdown doesn't wait for an idle player" with scenarios {
@@ -258,6 +86,17 @@ test "a shutdown doesn't wait for an idle player" with scenarios {
     send_sigterm()
     expect since.exit_codes() == [0]
     expect checkpoint().at - since.at < 1000
+  })
+}
+
+test "a shutdown says good night to everyone, named or not" with scenarios {
+  with_server(() => {
+    clock_in(["ann"])
+    _ = receive("nameless")
+    since = checkpoint()
+    send_sigterm()
+    expect since.exit_codes() == [0]
+    for name in ["ann", "nameless"] { expect receive(name) == "The site is closing. Good night.\n" }
   })
 }
 
@@ -284,17 +123,6 @@ test "time passes only while someone is in a cab" with scenarios {
   })
 }
 
-test "a game second lasts a real one, or as long as --tick says, and no seed is needed"
-    with scenarios {
-  (options, seconds): (List<Text>, Int) = each(([], 30), (["--tick", "2s"], 15))
-  with_server(options, () => {
-    clock_in(["ann"])
-    _ = send("ann", "crane a\n")
-    wait(30s)
-    expect seconds_to_dawn("ann") == 360 - seconds
-  })
-}
-
 test "of the players who climb one crane at once, one gets it, until they go" with scenarios {
   with_server(() => {
     names: List<Text> = ["ann", "bob", "cat"]
@@ -308,12 +136,6 @@ test "of the players who climb one crane at once, one gets it, until they go" wi
     _ = receive(next)
     expect send(next, "crane b\n") == "* {next} takes crane B.\n"
   })
-}
-
-fn seconds_to_dawn(viewer: Str) -> Int {
-  board = send(viewer, "look\n")
-  rest = board.cut_text("Dawn in ").1 else panic("the board doesn't show the time")
-  rest.cut('s').0.to_int() else panic("the time isn't a number")
 }
 
 test "an operator is relieved 120 seconds after their last order, and no sooner" with scenarios {
@@ -462,28 +284,6 @@ test "a watcher is sent the board at every footstep, until they stop or go" with
   })
 }
 
-test "a player who stops reading is dropped, and holds nobody up" with scenarios {
-  with_server(real_clock, () => {
-    clock_in(["ann", "bob"])
-    _ = send("bob", "watch\n")
-    _ = send("ann", "crane a\n")
-    wait(10m)
-    heard = receive("ann")
-    expect heard.contains("* bob clocks out.\n") and heard.contains("* Night 2 is over")
-  })
-}
-
-// News that waited for a player who is reading would count toward their being too far behind.
-test "whatever a player last typed, news reaches them at once" (size: LineSize) with scenarios {
-  start = each("say hi", "look", "wait", "nonsense")
-  with_server(real_clock, () => {
-    clock_in(["ann", "bob"])
-    _ = send("ann", "crane a\n{start.pad_end(size)}\n")
-    _ = send("bob", "say news\n")
-    expect write_bytes("ann", "", 0s).bytes() == "<bob> news\n"
-  })
-}
-
 test "a reply says when cues will be met, or that one never will" with scenarios {
   with_server(() => {
     clock_in(["ann"])
@@ -514,15 +314,6 @@ test "a reply warns of a bang along the way" with scenarios {
 
 const circle = "? That would leave cranes waiting in a circle.\n"
 
-// Seats a player in each cab, under its letter, and has them give these orders.
-fn fill_cabs(lines: [(Str, Str)]) {
-  names: List<Text> = ["a", "b", "c"]
-  clock_in(names)
-  for name in names { _ = send(name, "crane {name}\n") }
-  for (name, line) in lines { expect send(name, "{line}\n").contains("* {name}: crane") }
-  for name in names { _ = receive(name) }
-}
-
 test "a line that would close a circle is refused whole" with scenarios {
   with_server(() => {
     fill_cabs([("c", "wait 5"), ("b", "wait crane c"), ("a", "raise, wait crane b")])
@@ -551,13 +342,6 @@ test "of three operators who make a circle at once, one is refused" with scenari
     expect replies.count(reply => reply.contains(circle)) == 1
   })
 }
-
-const ottos_ride = """
-  crane C will be at q3 level 3 east-west in 132s.
-  {mo_falls}
-    Otto, due at w3 level 5 in 111s: boards C in 126s, reaches the bed at l3 in 144s
-
-  """
 
 test "a lift waits for a later sleeper, and takes him to bed" with scenarios {
   with_server(() => {
@@ -951,33 +735,6 @@ test "a to gets past a corner at the map's edge, if the load fits" with scenario
   })
 }
 
-test "a refusal says what was wrong, and nothing else" with scenarios {
-  (line, reason) = each(
-    ("leave", "You aren't in a crane."),
-    ("crane d", "The cranes are A, B and C."),
-    ("raise, stop", "A stop has to come first."),
-    ("to x1", "Squares go from a1 to w13."),
-    ("level 8", "Levels go from 1 to 7."),
-    ("raise 100", "A count is from 1 to 99. Put commas between orders."),
-    ("wait rider 2", "A cue takes no count. Put commas between orders."),
-    ("wait crane", "Say which crane, as in: wait crane b"),
-    ("try a to w1", "Your hook can't get to w1. It reaches 2 to 5 squares from the mast."),
-  )
-  with_server(() => {
-    clock_in(["ann"])
-    expect send("ann", "{line}\n") == "? {reason}\n"
-  })
-}
-
-test "a question mark asks for help, and a first watch says how to stop" with scenarios {
-  with_server(() => {
-    clock_in(["ann"])
-    help = send("ann", "help\n")
-    expect help.contains("Orders queue up.") and send("ann", "?\n") == help
-    expect send("ann", "watch\n") == "Watching. Type watch again to stop.\n"
-  })
-}
-
 test "a rider is woken by a second bang, as the trial warned" with scenarios {
   with_server(() => {
     clock_in(["ann"])
@@ -1094,21 +851,4 @@ test "a reply names the bolted girder or the bed that will stop a crane" with sc
     expect send("ann", "try b {line}\n")
       == "If so, crane B will STOP short of {ending}.\n{mo_falls}\n"
   })
-}
-
-test "a shutdown says good night to everyone, named or not" with scenarios {
-  with_server(() => {
-    clock_in(["ann"])
-    _ = receive("nameless")
-    since = checkpoint()
-    send_sigterm()
-    expect since.exit_codes() == [0]
-    for name in ["ann", "nameless"] { expect receive(name) == "The site is closing. Good night.\n" }
-  })
-}
-
-test "a bad option exits with 2, and a port that's in use with 1" with scenarios {
-  (arguments, code) =
-    each(("--listen 127.0.0.1:8091 --tick 0s", 2), ("--seed 1", 2), ("--listen 127.0.0.1:8090", 1))
-  with_server(() => { expect run_command(arguments).exit_code == code })
 }

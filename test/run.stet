@@ -1,4 +1,4 @@
-// Runs the built server over real sockets. Tests of behavior and races are in src/main.tests.
+// Runs the built server over real sockets. Tests of behavior and races are in src/scenes/.
 //
 // This starts in an empty folder, with the program's path in PROGRAM and a free port in PORT.
 import error
