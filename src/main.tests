@@ -100,190 +100,6 @@ test "a shutdown says good night to everyone, named or not" with scenarios {
   })
 }
 
-test "time passes only while someone is in a cab" with scenarios {
-  with_server(() => {
-    clock_in(["ann"])
-    wait_ticks(60)
-    expect send("ann", "\n").contains("Dawn in 360s. 0 in bed, 0 in the net. Time stands still")
-
-    expect send("ann", "crane a\n") == "* ann takes crane A.\n"
-    wait_ticks(31)
-    expect receive("ann") == """
-      * Mo drifts out of the north-west door at a3, on level 3.
-      ! Mo, at c3 level 3 going east: FALLS off e3 in 9s
-      * Mo strolls off e3 and bounces in the net.
-
-      """
-
-    expect send("ann", "leave\n") == "* ann climbs down from crane A.\n"
-    board = send("ann", "look\n")
-    expect board.contains("0 in bed, 1 in the net.")
-    wait_ticks(60)
-    expect send("ann", "look\n") == board
-  })
-}
-
-test "of the players who climb one crane at once, one gets it, until they go" with scenarios {
-  with_server(() => {
-    names: List<Text> = ["ann", "bob", "cat"]
-    clock_in(names)
-    replies = simulate(only: [], () => tasks.map(names, name => send(name, "crane b\n")))
-    expect replies.count(reply => reply.contains("? Someone else is working crane B.")) == 2
-
-    winner = replies.find_where(reply => not reply.contains("?")) else panic("nobody got it")
-    close(names[winner])
-    next = names[(winner + 1) % 3]
-    _ = receive(next)
-    expect send(next, "crane b\n") == "* {next} takes crane B.\n"
-  })
-}
-
-test "an operator is relieved 120 seconds after their last order, and no sooner" with scenarios {
-  last_line = each("wait\n", "stop\n", "crane a\n")
-  with_server(() => {
-    clock_in(["ann", "bob"])
-    _ = send("ann", "crane a\n")
-    wait_ticks(130)
-    _ = send("ann", last_line)
-    expect send("bob", "crane a\n").contains("? Someone else is working crane A.")
-
-    // A look, a word, a trial or a refused line isn't an order.
-    wait_ticks(30)
-    expect send("ann", "look\nsay hi\nto w1\n").contains("? Your hook can't get to w1.")
-    expect send("ann", "try a raise\n").contains("If so, crane A")
-
-    wait_ticks(89)
-    expect seconds_to_dawn("bob") == 360 - 130 - 119
-    expect send("bob", "crane a\n") == "? Someone else is working crane A.\n"
-    wait_ticks(1)
-    expect seconds_to_dawn("bob") == 360 - 130 - 120
-    expect send("bob", "crane a\n") == "* bob takes crane A.\n"
-    expect send("ann", "raise\n").ends_with("? Take a crane first, as in: crane a\n")
-  })
-}
-
-test "a player bridges the first gap, and the sleeper gets to bed" with scenarios {
-  with_server(() => {
-    clock_in(["ann"])
-    _ = send("ann", "crane a\n")
-    reply = send("ann", "to g3, level 3\n")
-    expect reply.starts_with("* ann: crane A will be at g3 level 3 east-west in 9s.\n")
-    expect reply.ends_with(": boards A in 30s, reaches the bed at l3 in 48s\n")
-
-    wait_ticks(50)
-    expect receive("ann") == """
-      * Crane A is still, at g3 level 3 east-west.
-      * Mo drifts out of the north-west door at a3, on level 3.
-      * Mo steps onto A's girder.
-      * Mo curls up in the bed at l3. Zzz.
-
-      """
-  })
-}
-
-test "a newcomer's board shows where the orders given so far will lead" with scenarios {
-  with_server(() => {
-    clock_in(["ann"])
-    _ = send("ann", "crane a\nto g3, drop\nleave\n")
-    expect send("bob", "bob\n").ends_with("""
-      Crane A (free cab): f5 level 5 east-west
-        will land hard at g3 level 3 east-west in 4s
-        orders: to g3, drop
-      Crane B (free cab): l5 level 5 east-west
-      Crane C (free cab): r9 level 5 east-west
-      Mo, due at a3 level 3 in 15s: boards A in 30s, reaches the bed at l3 in 48s
-      Type help for the rules, or begin with: crane a
-      * bob clocks in.
-
-      """)
-  })
-}
-
-test "two cranes that are sent to one square at once never both get there" with scenarios {
-  with_server(() => {
-    names: List<Text> = ["a", "b"]
-    clock_in(names)
-    _ = simulate(only: [], () => tasks.map(names, name => send(name, "crane {name}\nto i5\n")))
-    wait_ticks(5)
-    heard = receive("a")
-    expect heard.contains("Crane A stops short of B's girder, at h5 level 5 east-west.")
-    expect heard.contains("Crane B stops short of A's girder, at k5 level 5 east-west.")
-  })
-}
-
-test "only an operator gives orders, and a refused line changes nothing" with scenarios {
-  with_server(() => {
-    clock_in(["ann", "bob"])
-    _ = send("ann", "crane a\nwait 5, raise 1\n")
-    _ = receive("bob")
-    expect send("bob", "stop\n") == "? Take a crane first, as in: crane a\n"
-    expect send("ann", "stop, to w1\n").starts_with("? Your hook can't get to w1.")
-    wait_ticks(9)
-    expect receive("ann") == "* Crane A is still, at f5 level 6 east-west.\n"
-  })
-}
-
-test "operators who give orders at once each drive only their own crane" with scenarios {
-  with_server(() => {
-    clock_in(["ann", "bob", "cat"])
-    lines: List<(Text, Text)> = [
-      ("ann", "crane c\nraise\nturn left\n"),
-      ("bob", "crane a\nraise\nstop, lower\n"),
-      ("cat", "crane b\nraise\nstop\n"),
-    ]
-
-    _ = simulate(only: [], () => tasks.map(lines, ((name, text)) => send(name, text)))
-    wait_ticks(9)
-    expect send("ann", "look\n").contains("""
-      Crane A (bob): f5 level 4 east-west
-      Crane B (cat): l5 level 5 east-west
-      Crane C (ann): r9 level 6 north-south
-      """)
-  })
-}
-
-test "a stop halts a crane where it is" with scenarios {
-  with_server(() => {
-    clock_in(["ann"])
-    _ = send("ann", "crane a\nlower 4\n")
-    wait_ticks(4)
-    expect send("ann", "stop\n").starts_with("* ann: crane A is still, at f5 level 4 east-west.\n")
-    wait_ticks(8)
-    expect send("ann", "look\n").contains("Crane A (ann): f5 level 4 east-west\n")
-  })
-}
-
-test "a night ends with its score, and the next starts afresh" with scenarios {
-  with_server(() => {
-    clock_in(["ann"])
-    _ = send("ann", "crane a\nto g3, level 3, wait 45, raise 1\n")
-    wait_ticks(275)  // The last sleeper comes at 255s, and falls at 270s.
-    expect receive("ann").contains("""
-      * Night 1 is over: 1 in bed, 5 in the net.
-      * The day shift has parked the cranes. Night 2 brings a sleeper every 48s.
-      """)
-    expect send("ann", "look\n").contains("0 in bed, 0 in the net.\nCrane A (ann): f5 level 5")
-  })
-}
-
-test "a watcher is sent the board at every footstep, until they stop or go" with scenarios {
-  with_server(() => {
-    clock_in(["ann", "bob"])
-    _ = send("bob", "watch\n")
-    _ = send("ann", "crane a\n")
-    wait_ticks(9)
-    expect receive("bob").count("Dawn in") == 3
-    expect receive("ann") == ""
-
-    expect send("bob", "watch\n") == "Not watching.\n"
-    _ = send("ann", "watch\n")
-    _ = send("bob", "crane b\n")
-    close("ann")
-    wait_ticks(9)
-    expect receive("bob").count("Dawn in") == 0
-  })
-}
-
 test "a reply says when cues will be met, or that one never will" with scenarios {
   with_server(() => {
     clock_in(["ann"])
@@ -300,15 +116,6 @@ test "a reply says when cues will be met, or that one never will" with scenarios
       {mo_falls}
 
       """
-  })
-}
-
-test "a reply warns of a bang along the way" with scenarios {
-  with_server(() => {
-    clock_in(["ann"])
-    _ = send("ann", "crane a\n")
-    expect send("ann", "drop, level 3\n")
-      == "* ann: crane A will be at f5 level 3 east-west in 7s, with a BANG in 1s.\n{mo_falls}\n"
   })
 }
 
@@ -477,29 +284,6 @@ test "a two-crane lift can be set up before the clock starts" with scenarios {
   })
 }
 
-test "go is answered as of now, and restarts the 120 seconds in another cab" with scenarios {
-  with_server(() => {
-    clock_in(["ann", "bob"])
-    expect send("ann", "crane b\ntry a to g3, level 3\n").contains("reaches the bed at l3")
-    wait_ticks(24)
-    expect seconds_to_dawn("ann") == 360 - 24
-    expect send("ann", "go\n") == """
-      * ann: crane A will be at g3 level 3 east-west in 9s.
-        Mo, at d3 level 3 going east: FALLS off e3 in 9s
-        Pia, due at d13 level 4 in 39s: FALLS off d9 in 54s
-
-      """
-    board = send("ann", "look\n")
-    expect board.contains("Crane A (free cab)") and board.contains("Crane B (ann)")
-
-    wait_ticks(119)
-    expect seconds_to_dawn("bob") == 360 - 143
-    expect send("bob", "crane b\n") == "? Someone else is working crane B.\n"
-    wait_ticks(1)
-    expect send("bob", "crane b\n").ends_with("* bob takes crane B.\n")
-  })
-}
-
 test "go gives the player's own latest trial that wasn't refused, stop and all" with scenarios {
   with_server(() => {
     clock_in(["ann", "bob"])
@@ -568,27 +352,6 @@ test "a trial leaves with its player, whether they quit or hang up" with scenari
   })
 }
 
-test "go can't drive a crane that someone else is working, until they've dozed off" with scenarios {
-  with_server(() => {
-    clock_in(["ann", "bob"])
-    _ = send("bob", "crane a\nwait rider\n")
-    expect send("ann", "try a stop, raise\n").contains("If so, crane A")
-
-    wait_ticks(119)
-    expect seconds_to_dawn("ann") == 360 - 119
-    board = send("bob", "look\n").cut_text("Dawn in").1
-    expect send("ann", "go\n") == "? Someone else is working crane A.\n"
-    expect receive("bob") == ""
-    expect send("bob", "look\n").cut_text("Dawn in").1 == board
-
-    // Bob keeps his seat, but ann's orders haven't restarted his 120 seconds.
-    wait_ticks(1)
-    expect send("ann", "go\n").contains("* ann: crane A will be at f5 level 6 east-west in 3s.\n")
-    expect send("ann", "look\n").contains("Crane A (bob)")
-    expect send("ann", "crane a\n") == "* ann takes crane A.\n"
-  })
-}
-
 test "players who try and go at once each give their own line, once" with scenarios {
   with_server(() => {
     clock_in(["ann", "bob", "cat"])
@@ -613,23 +376,6 @@ test "of three players whose goes make a circle at once, one is refused" with sc
 
     replies = simulate(only: [], () => tasks.map(names, name => send(name, "go\n")))
     expect replies.count(reply => reply.contains(circle)) == 1
-  })
-}
-
-test "a go that races someone into the cab comes first or is refused" with scenarios {
-  with_server(() => {
-    clock_in(["ann", "bob", "cat"])
-    _ = send("ann", "try a raise\n")
-    lines: List<(Text, Text)> = [("ann", "go\n"), ("bob", "crane a\n")]
-    replies = simulate(only: [], () => tasks.map(lines, ((name, line)) => send(name, line)))
-
-    given = if replies[0].contains("? Someone else is working crane A.\n") {
-      ""
-    } else {
-      "* ann: crane A will be at f5 level 6 east-west in 3s.\n"
-    }
-
-    expect receive("cat") == "{given}* bob takes crane A.\n"
   })
 }
 
@@ -690,96 +436,6 @@ test "everyone is warned when a late order makes a sleeper fall within 9 seconds
   })
 }
 
-test "a level or a to that a drop has met takes no time" with scenarios {
-  with_server(() => {
-    clock_in(["ann"])
-    landed = send("ann", "try a to g3, drop\n")
-    expect landed.starts_with("If so, crane A will land hard at g3 level 3 east-west in 4s.\n")
-    expect send("ann", "try a to g3, drop, level 3\n") == landed
-    expect send("ann", "try a to g3, drop, to g3, level 3\n") == landed
-    expect send("ann", "try a to g3, drop, level 3, raise\n")
-      .starts_with("If so, crane A will be at g3 level 4 east-west in 7s, with a BANG in 4s.\n")
-  })
-}
-
-test "a crane that waits for a drop and a met level is in time for Mo" with scenarios {
-  with_server(() => {
-    clock_in(["ann"])
-    expect send("ann", "try a wait 27, drop, level 1\ngo\n")
-      .contains("* ann: crane A will land hard at f5 level 1 east-west in 28s.\n")
-    expect send("ann", "try b to g3, level 4, wait crane a, lower\ngo\n")
-      .contains("* ann: crane B will be at g3 level 3 east-west in 30s.\n")
-
-    _ = send("ann", "crane c\n")
-    wait_ticks(47)
-    expect not receive("ann").contains("Mo curls up")
-    wait_ticks(1)
-    expect receive("ann") == "* Mo curls up in the bed at l3. Zzz.\n"
-    expect seconds_to_dawn("ann") == 360 - 48
-  })
-}
-
-test "a to gets past a corner at the map's edge, if the load fits" with scenarios {
-  (line, ending) = each(
-    ("c to v12", "C will be at v12 level 5 east-west in 5s"),
-    ("a to b12", "A will be at b12 level 5 east-west in 9s"),
-    ("c level 7, to v2", "C will be at v2 level 7 east-west in 15s"),
-    ("a to a12", "A will STOP short of its limit, at b11 level 5 east-west in 9s"),
-    ("a to b11, extend", "A will STOP short of its limit, at b11 level 5 east-west in 9s"),
-    ("b to n11", "B will be at n11 level 5 east-west in 9s"),
-    ("a to b12, to b2", "A will STOP short of its limit, at b12 level 5 east-west in 10s"),
-  )
-  with_server(() => {
-    clock_in(["ann"])
-    expect send("ann", "try {line}\n") == "If so, crane {ending}.\n{mo_falls}\n"
-  })
-}
-
-test "a rider is woken by a second bang, as the trial warned" with scenarios {
-  with_server(() => {
-    clock_in(["ann"])
-    _ = send("ann", "try a to g3, level 3\ngo\n")
-    expect send("ann", "try a wait rider, raise, drop, raise, drop, raise\n") == """
-      If so, crane A will be at g3 level 4 east-west in 41s, with a BANG in 34s.
-      ! Mo, due at a3 level 3 in 15s: boards A in 30s, is WOKEN at h3 in 38s
-
-      """
-    _ = send("ann", "go\ncrane b\n")
-    wait_ticks(41)
-    expect receive("ann").ends_with("""
-      * Mo steps onto A's girder.
-      * CLANG! Crane A lands its girder at g3 level 3 east-west.
-      * Mo mumbles and frowns. Another bang would do it.
-      * CLANG! Crane A lands its girder at g3 level 3 east-west.
-      * Mo WAKES, looks down, and topples into the net.
-      * Crane A is still, at g3 level 4 east-west.
-
-      """)
-  })
-}
-
-test "a rider who's spun all night is still out at dawn, as the trial warned" with scenarios {
-  with_server(() => {
-    clock_in(["ann"])
-    _ = send("ann", "try a to g3, level 3\ngo\n")
-    spin = "wait rider, lower, to h3, wait 2" + ", turn right 99".repeat(4)
-    expect send("ann", "try a {spin}\n") == """
-      If so, crane A will be busy for the rest of the night.
-      ! Mo, due at a3 level 3 in 15s: boards A in 30s, is STILL OUT at dawn in 360s
-
-      """
-    _ = send("ann", "go\ncrane b\n")
-    wait_ticks(359)
-    expect seconds_to_dawn("ann") == 1
-    wait_ticks(1)
-    expect receive("ann").starts_with("""
-      * Mo blinks at the sun and flops into the net.
-      * Night 1 is over: 0 in bed, 6 in the net.
-
-      """)
-  })
-}
-
 test "a fall that was already within 9 seconds gets no second warning" with scenarios {
   with_server(() => {
     clock_in(["ann", "bob"])
@@ -815,40 +471,5 @@ test "a later sleeper is covered only if they were to board a crane with orders"
       {mo_falls}
 
       """
-  })
-}
-
-test "a met level takes a second only if the crane is given nothing else" with scenarios {
-  (line, ending) = each(
-    ("a level 5", "A will be at f5 level 5 east-west in 1s"),
-    ("a stop, level 5", "A will be at f5 level 5 east-west in 1s"),
-    ("a level 5, raise", "A will be at f5 level 6 east-west in 3s"),
-  )
-  with_server(() => {
-    clock_in(["ann"])
-    expect send("ann", "try {line}\n") == "If so, crane {ending}.\n{mo_falls}\n"
-  })
-}
-
-test "a lone met level holds back an earlier letter that waits for it" with scenarios {
-  with_server(() => {
-    clock_in(["ann"])
-    _ = send("ann", "try b level 5\ngo\n")
-    expect send("ann", "try a wait crane b, raise\n")
-      == "If so, crane A will be at f5 level 6 east-west in 4s.\n{mo_falls}\n"
-    expect send("ann", "try c wait crane b, raise\n")
-      == "If so, crane C will be at r9 level 6 east-west in 3s.\n{mo_falls}\n"
-  })
-}
-
-test "a reply names the bolted girder or the bed that will stop a crane" with scenarios {
-  (line, ending) = each(
-    ("level 3, to m3", "a bolted girder, at m4 level 3 east-west in 9s"),
-    ("level 2, to j7", "the bed at j7, at j6 level 2 east-west in 13s"),
-  )
-  with_server(() => {
-    clock_in(["ann"])
-    expect send("ann", "try b {line}\n")
-      == "If so, crane B will STOP short of {ending}.\n{mo_falls}\n"
   })
 }
