@@ -1,4 +1,4 @@
-import ./helpers { at, girder_at, load_at }
+import ./helpers { at, girder_at, load_at, squares_in_reach }
 import ./space { Heading }
 
 // The mast is at f7, and the load starts at f4 on level 5. Returns the crane's first report, the
@@ -41,12 +41,6 @@ test "a to leaves a corner diagonally, unless that's off the map" {
   // This load fits at a12, so it goes by way of that.
   expect carry_out([to_b11, :repeat(:turn_left, 1), to_b12])
     == (:finished, 13, load_at("b12", 5, :north))
-}
-
-fn squares_in_reach(mast: Square) -> List<Square> {
-  List
-    .filled_by(121, i => Square { x: mast.x - 5 + i % 11, y: mast.y - 5 + i / 11 })
-    .filter(square => jib.can_reach(mast, square))
 }
 
 test "on an empty site, a to arrives wherever the load fits, unless a swing is off the map" {

@@ -2,6 +2,22 @@ import random
 import ./helpers { random_orders }
 import ./night { Arrival, Fate }
 
+const only_mo: List<Arrival> = [Arrival { due: 15, door: :north_west }]
+
+// A game that these players have joined. Its first night is the seed's, unless it's given arrivals.
+fn new_game(players: [Text], seed: u32, gap: Gap, take arrivals: List<Arrival>? = none) -> Game {
+  var game = Game { night: Night(arrivals else night.schedule(seed, gap)), gap, seed }
+  var tx = Tx.for_test()
+  for name in players { game.join(edit tx, name) }
+  game
+}
+
+// Returns all that the player is then sent, or why the line was refused.
+fn Game.answer_to(edit self, edit tx: Tx, name: Str, line: Str) -> Text {
+  @run(edit tx, name, command.parse(line)) catch refusal { return "? {refusal.reason}" }
+  @crew.take_outbox(name).text
+}
+
 // Returns what ann is told in the night's last second.
 fn Game.finish_night(edit self, edit tx: Tx) -> Text {
   number = @night_number
@@ -13,9 +29,7 @@ fn Game.finish_night(edit self, edit tx: Tx) -> Text {
 }
 
 test "a good night quickens the next, a bad one slows it, and each has its own doors" {
-  var game = Game { night: Night([Arrival { due: 15, door: :north_west }]), gap: 30, seed: 7 }
-  var tx = Tx.for_test()
-  game.join(edit tx, "ann")
+  var game = new_game(["ann"], seed: 7, gap: 30, arrivals: only_mo), tx = Tx.for_test()
   for line in ["crane a", "to g3, level 3"] { game.run(edit tx, "ann", command.parse(line)) }
 
   expect game.finish_night(edit tx).contains("Night 2 brings a sleeper every 21s.")
@@ -26,12 +40,9 @@ test "a good night quickens the next, a bad one slows it, and each has its own d
 
 // A panic in a tick would end the server, so this also has every board drawn for a watcher.
 test "with three players at work, everyone hears each fate once" (seed: u32, gap: Gap) {
-  var game = Game { night: Night(night.schedule(seed, gap)), gap, seed }
+  var game = new_game(["a", "b", "c"], seed, gap)
   var tx = Tx.for_test(), rng = random.new(seed), heard = List.filled(3, Text(""))
-  for cab in Cab.all {
-    game.join(edit tx, cab.name)
-    game.run(edit tx, cab.name, :enter(cab))
-  }
+  for cab in Cab.all { game.run(edit tx, cab.name, :enter(cab)) }
 
   game.run(edit tx, "a", :watch)
   while game.night_number == 1 {
@@ -56,12 +67,6 @@ test "with three players at work, everyone hears each fate once" (seed: u32, gap
   }
 }
 
-// Returns all that the player is then sent, or why the line was refused.
-fn Game.answer_to(edit self, edit tx: Tx, name: Str, line: Str) -> Text {
-  @run(edit tx, name, command.parse(line)) catch refusal { return "? {refusal.reason}" }
-  @crew.take_outbox(name).text
-}
-
 // The orders may be another crane's, and so out of reach, or too many, or not orders at all.
 fn random_line(cab: Cab, edit rng: random.Rng) -> Text {
   orders = words.orders(random_orders(if rng.below(8) == 0 { :b } else { cab }, edit rng))
@@ -75,10 +80,8 @@ fn random_line(cab: Cab, edit rng: random.Rng) -> Text {
 }
 
 test "a trial changes nothing, and is answered just as the orders then are" (seed: u32, gap: Gap) {
-  var game = Game { night: Night(night.schedule(seed, gap)), gap, seed }
-  var tx = Tx.for_test(), rng = random.new(seed)
   names: List<Text> = ["a", "b", "c", "visitor"]
-  for name in names { game.join(edit tx, name) }
+  var game = new_game(names, seed, gap), tx = Tx.for_test(), rng = random.new(seed)
   for cab in Cab.all { game.run(edit tx, cab.name, :enter(cab)) }
 
   while game.night_number == 1 {
@@ -109,11 +112,10 @@ fn type_in_cab(take game: Game, name: Str, cab: Cab, line: Str) -> (Text, Text, 
 }
 
 test "a go is answered just as its line would be in that crane now" (seed: u32, gap: Gap) {
-  var game = Game { night: Night(night.schedule(seed, gap)), gap, seed }
-  var tx = Tx.for_test(), rng = random.new(seed), tried = Map<Text, (Cab, Text)>()
   names: List<Text> = ["ann", "bob", "cat"]
   everyone = names + ["bystander"]
-  for name in everyone { game.join(edit tx, name) }
+  var game = new_game(everyone, seed, gap)
+  var tx = Tx.for_test(), rng = random.new(seed), tried = Map<Text, (Cab, Text)>()
 
   for _ in 0..100 {
     for name in everyone { _ = game.crew.take_outbox(name) }
@@ -207,9 +209,8 @@ const helpful_lines: List<(Cab, Text)> = [
 
 // Gives lines all through a night, and checks who is warned. Returns the harms that came up.
 fn check_warnings(seed: u32, gap: Gap) -> Set<Text> {
-  var game = Game { night: Night(night.schedule(seed, gap)), gap, seed }
+  var game = new_game(["ann", "bob"], seed, gap)
   var tx = Tx.for_test(), rng = random.new(seed), harms = Set<Text>()
-  for name in ["ann", "bob"] { game.join(edit tx, name) }
 
   while not game.night.is_over() {
     any_cab = Cab.all[rng.below(3)]
@@ -255,9 +256,7 @@ test "the random lines do every kind of harm" {
 }
 
 test "a trial is kept through a change of cab, other orders and the end of the night" {
-  var game = Game { night: Night([Arrival { due: 15, door: :north_west }]), gap: 48, seed: 1 }
-  var tx = Tx.for_test()
-  game.join(edit tx, "ann")
+  var game = new_game(["ann"], seed: 1, gap: 48, arrivals: only_mo), tx = Tx.for_test()
   for line in ["try c raise", "crane c", "lower", "leave", "crane a"] {
     game.run(edit tx, "ann", command.parse(line))
   }
@@ -269,7 +268,7 @@ test "a trial is kept through a change of cab, other orders and the end of the n
 
 test "a full site can all say their longest line at once, whatever its bytes, and drop nobody" {
   line = concat(["say ", List.filled(396, each(u8('z'), u8(0xff)))])
-  var game = Game { night: Night([]), gap: 48, seed: 0 }, tx = Tx.for_test()
+  var game = new_game([], seed: 0, gap: 48, arrivals: []), tx = Tx.for_test()
   names = List.filled_by(256, i => i.zero_pad(16))
   for name in names { expect game.crew.add(name) }
   for name in names {

@@ -1,6 +1,8 @@
 import random
+import ./command
 import ./crane { Cue, Move, Order }
 import ./girder { Girder }
+import ./jib
 import ./layout { Cab }
 import ./space { Heading, Level, Square }
 
@@ -12,6 +14,17 @@ pub fn girder_at(middle: Str, level: Level, facing: Heading) -> Girder {
 
 pub fn load_at(middle: Str, level: Level, facing: Heading) -> Girder {
   Girder { middle: at(middle), level, facing, is_load: true }
+}
+
+pub fn squares_in_reach(mast: Square) -> List<Square> {
+  List
+    .filled_by(121, i => Square { x: mast.x - 5 + i % 11, y: mast.y - 5 + i / 11 })
+    .filter(square => jib.can_reach(mast, square))
+}
+
+pub fn parse_orders(line: Str) -> List<Order> {
+  :drive(plan) = command.parse(line) else panic("those aren't orders")
+  plan.orders
 }
 
 // Some moves, now and then with a cue or two among them.

@@ -1,3 +1,5 @@
+import ./helpers { squares_in_reach }
+
 const mast = Square { x: 5, y: 5 }
 
 expect swung_right(mast, Square { x: 5, y: 3 }) == Square { x: 6, y: 3 }
@@ -6,9 +8,7 @@ expect extended(mast, Square { x: 6, y: 3 }) == Square { x: 6, y: 2 }
 expect retracted(mast, Square { x: 2, y: 8 }) == Square { x: 3, y: 7 }
 
 test "the hook gets from any square in reach to any other, without leaving its reach" {
-  squares = List
-    .filled_by(121, i => Square { x: i % 11, y: i / 11 })
-    .filter(square => can_reach(mast, square))
+  squares = squares_in_reach(mast)
   for start in squares {
     for target in squares {
       var hook = start, moves = 0

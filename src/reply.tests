@@ -1,12 +1,11 @@
-import ./command
+import ./helpers { parse_orders }
 
 // Gives each crane its line in turn, and returns the warnings that the last one causes.
 fn warnings_after(lines: [(Cab, Str)]) -> List<Text> {
   var tonight = Night(night.schedule(1, 48)), news: Text = ""
   for (cab, line) in lines {
-    :drive(plan) = command.parse(line) else panic("those aren't orders")
     before = tonight
-    tonight.add_orders(cab, plan.orders)
+    tonight.add_orders(cab, parse_orders(line))
     news = of(before, tonight, cab).news
   }
 

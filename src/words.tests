@@ -1,5 +1,4 @@
-import ./command
-import ./helpers { at, load_at }
+import ./helpers { at, load_at, parse_orders }
 import ./space { Square }
 
 test "the busiest night has an initial for each sleeper" {
@@ -55,11 +54,6 @@ test "a stop names what's in the way" {
   )
   expect crane_report(:a, :stopped(cause), load_at("f4", 2, :north))
     == "Crane A stops short of {name}, at f4 level 2 north-south."
-}
-
-fn parse_orders(line: Str) -> List<Order> {
-  :drive(plan) = command.parse(line) else panic("those aren't orders")
-  plan.orders
 }
 
 test "orders are shown in lower case, without a count of 1" {
