@@ -182,20 +182,30 @@ table verb_for(fate: Fate) -> Str {
   :out_at_dawn => "STILL OUT"
 }
 
-// What a line has done to one sleeper. If the crew has to be warned, it starts with a !.
-fn harm_done(was: Ending, now: Ending) -> Str {
+// What a line has done to one sleeper, and whether the crew has to be warned of it.
+table Harm                     | needs_warning: Bool {
+  unharmed                     | false
+  loses_bed_but_is_not_covered | false
+  was_already_about_to_fall    | false
+  falls_soon                   | true
+  falls_soon_and_loses_bed     | true
+  loses_bed_in_a_later_fall    | true
+  loses_bed_without_a_fall     | true
+}
+
+fn harm_done(was: Ending, now: Ending) -> Harm {
   loses_bed = was.fate is :in_bed and now.fate is not :in_bed
   if not was.is_covered {
-    return if loses_bed { "isn't covered" } else { "none" }
+    return if loses_bed { :loses_bed_but_is_not_covered } else { :unharmed }
   }
 
   if now.fate is :fell and now.ticks <= 9 {
-    if was.fate is :fell and was.ticks <= 9 { return "was already about to fall" }
-    return if loses_bed { "! falls soon, and loses a bed" } else { "! falls soon" }
+    if was.fate is :fell and was.ticks <= 9 { return :was_already_about_to_fall }
+    return if loses_bed { :falls_soon_and_loses_bed } else { :falls_soon }
   }
 
-  if not loses_bed { return "none" }
-  if now.fate is :fell { "! loses a bed" } else { "! loses a bed without a fall" }
+  if not loses_bed { return :unharmed }
+  if now.fate is :fell { :loses_bed_in_a_later_fall } else { :loses_bed_without_a_fall }
 }
 
 // Random orders alone seldom get anyone to bed.
@@ -207,10 +217,10 @@ const helpful_lines: List<(Cab, Text)> = [
   (:c, "stop, level 5, to q3, wait rider, lower 2"),
 ]
 
-// Gives lines all through a night, and checks who is warned. Returns the harms that came up.
-fn check_warnings(seed: u32, gap: Gap) -> Set<Text> {
+// Gives lines all through a night, and checks who is warned. Returns each line's harms.
+fn check_warnings(seed: u32, gap: Gap) -> List<List<Harm>> {
   var game = new_game(["ann", "bob"], seed, gap)
-  var tx = Tx.for_test(), rng = random.new(seed), harms = Set<Text>()
+  var tx = Tx.for_test(), rng = random.new(seed), harms_by_line = List<List<Harm>>()
 
   while not game.night.is_over() {
     any_cab = Cab.all[rng.below(3)]
@@ -220,11 +230,12 @@ fn check_warnings(seed: u32, gap: Gap) -> Set<Text> {
     before = endings(game.night)
     answer = game.answer_to(edit tx, "ann", line)
 
-    var warned = List<Ending>()
+    var harms = List<Harm>(), warned = List<Ending>()
     for now in endings(game.night) {
       was = before.first_where(one => one.id == now.id) else panic("they weren't going to come")
-      harms.add(harm_done(was, now))
-      if harm_done(was, now).starts_with("!") { warned.push(now) }
+      harm = harm_done(was, now)
+      harms.push(harm)
+      if harm.needs_warning { warned.push(now) }
     }
 
     // The warnings end what everyone hears, and ann's own lines don't repeat them.
@@ -238,21 +249,24 @@ fn check_warnings(seed: u32, gap: Gap) -> Set<Text> {
       expect warnings[i].contains(verb_for(now.fate)) and warnings[i].ends_with(" in {now.ticks}s")
     }
 
-    if warned.size > 1 { harms.add("several at once") }
+    harms_by_line.push(harms)
     for _ in 0..rng.below(12) { _ = game.night.tick() }
   }
 
-  harms
+  harms_by_line
 }
 
 test "everyone is warned of just the covered sleepers that a line harms" (seed: u32, gap: Gap) {
   _ = check_warnings(seed, gap)
 }
 
-test "the random lines do every kind of harm" {
-  var harms = Set<Text>()
-  for seed in 0..20 { harms.add_all(check_warnings(u32(seed), 12)) }
-  expect harms.size == 8
+test "the random lines do every kind of harm, and some harm several sleepers at once" {
+  var lines = List<List<Harm>>()
+  for seed in 0..20 { lines.append(check_warnings(u32(seed), 12)) }
+
+  missing = Harm.all.filter(harm => not lines.any(harms => harms.has(harm)))
+  expect missing == []
+  expect lines.any(harms => harms.count(harm => harm.needs_warning) > 1)
 }
 
 test "a trial is kept through a change of cab, other orders and the end of the night" {

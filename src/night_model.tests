@@ -366,14 +366,15 @@ test "a whole night agrees with the model" (seed: Int) {
   while not pair.real.is_over() { _ = pair.tick() }
 }
 
-// Names what was hard about a second, given the night as it was before it.
-fn hard_cases(before: Night, after: Night, events: [Event]) -> List<Text> {
+// Names each hard case, and says whether it came up in the second between these two nights.
+fn hard_cases(before: Night, after: Night, events: [Event]) -> List<(Text, Bool)> {
   moved = [0, 1, 2].filter(i => before.site.girders[i] != after.site.girders[i])
   released = moved.filter_map(i => before.cranes[i].orders.first())
   held = [0, 1, 2]
     .filter(i => before.cranes[i] == after.cranes[i])
     .filter_map(i => before.cranes[i].orders.first())
-  cases: List<(Text, Bool)> = [
+
+  [
     ("a rider sets a crane going", released.has(:wait_for(:rider))),
     ("a rider holds a crane back", held.has(:wait_for(:clear))),
     ("one crane sets another going", released.any(order => order is :wait_for(:crane(_)))),
@@ -398,21 +399,23 @@ fn hard_cases(before: Night, after: Night, events: [Event]) -> List<Text> {
       events.any(event => event is :arrives(id, door) and door != after.arrivals[id].door),
     ),
   ]
-
-  cases.filter(case => case.1).map(case => case.0)
 }
 
 // If the random orders stopped getting anyone aboard, the test above would pass and show little.
 test "the random nights reach the hard cases" {
-  var seen = Map<Text, Int>()
+  var times_seen = Map<Text, Int>()
   for seed in 0..40 {
     var pair = Pair(seed)
     while not pair.real.is_over() {
       before = pair.real
       events = pair.tick()
-      for name in hard_cases(before, pair.real, events) { seen.increment(name) }
+      for (name, came_up) in hard_cases(before, pair.real, events) {
+        times_seen.get_or_insert(name, 0) += if came_up { 1 } else { 0 }
+      }
     }
   }
 
-  expect seen.size == 17
+  missing = times_seen.keys().filter(name => times_seen.get(name) == 0)
+  expect missing == []
+  expect not times_seen.is_empty()
 }
