@@ -110,6 +110,20 @@ test "a visit lasts for all its lines' pauses, however it ends" (visit: Visit, l
   })
 }
 
+test "a refused name's pause is waited out, even if the minute for a name ends in it"
+    with scenarios {
+  with_server(() => {
+    connected = checkpoint()
+    _ = receive("slow")
+    wait(1ms * (59_900 - (checkpoint().at - connected.at)))
+
+    since = checkpoint()
+    reply = write_bytes_until("slow", "{"a b".pad_end(400)}\nann\n", 1m, reply => reply.is_closed())
+    expect reply.bytes() == "? A name is 1 to 16 letters or digits.\nWhat's your name?\n"
+    expect 420 <= checkpoint().at - since.at <= 520  // The scene listens for up to 100 ms more.
+  })
+}
+
 test "an accepted name is welcomed at once, and holds back the next line" with scenarios {
   with_server(() => {
     welcome = send("ann", "{"ann".pad_end(400)}\nsay hi\n")
