@@ -1,4 +1,6 @@
 // Handles one connection: it asks for a name, and then passes lines in and messages out.
+//
+// All that's read becomes a Line, which waits out its pause when it's dropped.
 import net
 import shared_state
 import tasks
@@ -6,9 +8,10 @@ import server/listener
 import ./command { Refusal }
 import ./crew
 import ./game { Shared }
+import ./pace { Line, max_line_size }
 
-const max_line_size = 400
 const time_to_give_name = 1m  // in all, since the listener's own timeout starts again at each byte
+const name_prompt = "What's your name?\n"
 
 pub const options: listener.Options = listener.Options {
   max_connections: 256,  // Everything that one player says goes to all of them.
@@ -25,42 +28,76 @@ fn leave(name: Str) {
   shared_state.change(Shared, (state, tx) => state.leave(edit tx, name))
 }
 
-// The time after a line in which nothing more is read. Dropping it waits for the rest, so a client
-// can't get around it by ending the connection and making another.
-unique type Pause { end: MonotonicTime } cleanup wait_out(end)
-
-// Far faster than anyone types, but it keeps one client from flooding the others' outboxes.
-fn pause_after(line_size: Size) -> Pause {
-  Pause { end: Clock.monotonic() + 20ms + 1ms * line_size }
-}
-
-fn wait_out(end: MonotonicTime) { _ = tasks.sleep(end - Clock.monotonic()) }
-
 pub fn handle_connection(edit connection: listener.Connection) {
   connection.send("DON'T WAKE THE SLEEPWALKER\n")
+  (player, name_line) = tasks.limit_waits(time_to_give_name, () => clock_in(edit connection))
 
-  // The pause is dropped first, so one who hangs up can't come back under that name any sooner.
-  var (player, pause) = tasks.limit_waits(time_to_give_name, () => clock_in(edit connection))
-  connection.idle_timeout = forever  // A player may only watch. TCP keepalive drops a dead one.
-  while deliver_until(edit connection, player.name, pause.end) {
-    connection.mark_idle()
-    line = connection.read_line_or(
-      max_line_size,
-      crew.output_for(player.name),
-      () => has_output(player.name),
-    ) else continue
+  // If they hang up, `play` waits out their last line before it fails. They keep their name until
+  // then, so they can't come back under it any sooner.
+  _last_line = play(edit connection, player.name, name_line)
 
-    pause = pause_after(line.size)
-    run_line(player.name, line)
-  }
-
-  // One who's told goodbye hears it, and frees their name and cab, without waiting for the pause.
+  // One who's told goodbye frees their name and cab now. Only the close waits for their last line.
   _ = take player
   connection.flush()
 }
 
-// Reads nothing for a while, but goes on sending, or a player who reads everything could still be
-// dropped for falling behind. Returns whether the connection should stay open.
+// Returns the player, and the line that gave their name.
+fn clock_in(edit connection: listener.Connection) -> (Player, Line) {
+  connection.send(name_prompt)
+  connection.mark_idle()
+  loop {
+    if try_next_name(edit connection) is some(accepted) { return accepted }
+
+    // The time to give a name may have run out in that line's pause, with more waiting to be read.
+    if tasks.is_canceled() { fail listener.EndReason.idle }
+  }
+}
+
+// If the name is refused, this asks again, and returns none once the line's pause is over.
+fn try_next_name(edit connection: listener.Connection) -> (Player, Line)? {
+  line = Line(connection.read_line(max_line_size))
+  player = join(line) catch refusal {
+    connection.send("? {refusal.reason}\n{name_prompt}")
+    connection.flush()
+    connection.mark_idle()
+    return none
+  }
+
+  (player, line)
+}
+
+fn join(line: Line) -> Player fails Refusal {
+  name = command.parse_name(line.bytes)
+  shared_state.change(Shared, (state, tx) => state.join(edit tx, name))
+  Player { name }
+}
+
+// Runs a player's lines until they're told goodbye, and returns the last. `line` is always their
+// latest, starting with their name.
+fn play(edit connection: listener.Connection, name: Str, take line: Line) -> Line {
+  connection.idle_timeout = forever  // A player may only watch. TCP keepalive drops a dead one.
+  while deliver_until(edit connection, name, line.pause_end) {
+    connection.mark_idle()
+    bytes = connection.read_line_or(max_line_size, crew.output_for(name), () => has_output(name))
+      else continue
+    line = Line(bytes)
+    run_line(name, line)
+  }
+
+  line
+}
+
+fn run_line(name: Str, line: Line) {
+  {
+    parsed = command.parse(line.bytes)
+    shared_state.change(Shared, (state, tx) => state.run(edit tx, name, parsed))
+  } catch refusal {
+    shared_state.change(Shared, (state, tx) => state.crew.tell(edit tx, name, "? {refusal.reason}"))
+  }
+}
+
+// A pause is spent sending, or a player who reads everything could still be dropped for falling
+// behind. Returns whether the connection should stay open.
 fn deliver_until(edit connection: listener.Connection, name: Str, end: MonotonicTime) -> Bool {
   while deliver(edit connection, name) {
     connection.flush()
@@ -73,10 +110,6 @@ fn deliver_until(edit connection: listener.Connection, name: Str, end: Monotonic
   false
 }
 
-fn has_output(name: Str) -> Bool {
-  shared_state.read(Shared, state => state.crew.has_output(name))
-}
-
 // Sends what's in the player's outbox, and returns whether the connection should stay open.
 fn deliver(edit connection: listener.Connection, name: Str) -> Bool {
   delivery = shared_state.change(Shared, (state, _) => state.crew.take_outbox(name))
@@ -84,40 +117,8 @@ fn deliver(edit connection: listener.Connection, name: Str) -> Bool {
   not delivery.is_last
 }
 
-fn clock_in(edit connection: listener.Connection) -> (Player, Pause) {
-  prompt = "What's your name?\n"
-  connection.send(prompt)
-  connection.mark_idle()
-  loop {
-    line = connection.read_line(max_line_size)
-    pause = pause_after(line.size)
-    player = join(line) catch refusal {
-      connection.send("? {refusal.reason}\n{prompt}")
-      connection.flush()
-      connection.mark_idle()
-
-      // The time to give a name may run out here, with more lines waiting to be read.
-      if tasks.sleep(pause.end - Clock.monotonic()) is not :woke { fail listener.EndReason.idle }
-      continue
-    }
-
-    return (player, pause)
-  }
-}
-
-fn join(line: [u8]) -> Player fails Refusal {
-  name = command.parse_name(line)
-  shared_state.change(Shared, (state, tx) => state.join(edit tx, name))
-  Player { name }
-}
-
-fn run_line(name: Str, line: [u8]) {
-  {
-    parsed = command.parse(line)
-    shared_state.change(Shared, (state, tx) => state.run(edit tx, name, parsed))
-  } catch refusal {
-    shared_state.change(Shared, (state, tx) => state.crew.tell(edit tx, name, "? {refusal.reason}"))
-  }
+fn has_output(name: Str) -> Bool {
+  shared_state.read(Shared, state => state.crew.has_output(name))
 }
 
 // The listener calls this whenever a connection ends, unless handle_connection returned normally.
@@ -126,9 +127,9 @@ pub fn send_goodbye(socket: net.Conn, reason: listener.EndReason) {
     :full => _ = Net.write(socket, "The site is full. Try again later.\n")
     :draining => _ = Net.write(socket, "The site is closing. Good night.\n")
     :too_long => {
-      pause = pause_after(max_line_size)
+      // Its read failed, so it has had no pause yet. The close waits for one, as after a quit.
+      _last_line = Line.overlong()
       _ = Net.write(socket, "That line is too long. Goodbye.\n")
-      _ = take pause
     }
     :idle | :stopped(_) | :closed | :aborted => {}
   }
