@@ -224,20 +224,11 @@ fn Crane.next_motion(self, order: Order, load: Girder) -> Motion? {
     :repeat(:lower, _) => :down
     :repeat(:turn_left, _) => :turn_left
     :repeat(:turn_right, _) => :turn_right
-    :hook_to(square) => :slide_to(@next_square(load, square))
+    :hook_to(square) => :slide_to(jib.toward(@mast, hook, square, next => load.fits_at(next)))
     :hoist_to(level) => if level > load.level { :up } else { :down }
     :drop => :down
     :wait(_) | :wait_for(_) => none
   }
-}
-
-// From a ring's corner, extending is diagonal and can pass the goal. If that would take the load
-// off the map, it goes straight there.
-fn Crane.next_square(self, load: Girder, goal: Square) -> Square {
-  hook = load.middle
-  next = jib.toward(@mast, hook, goal)
-  extends_off_map = next == jib.extended(@mast, hook) and load.after(:slide_to(next)) is none
-  if extends_off_map and hook.distance_to(goal) == 1 { goal } else { next }
 }
 
 // Records that one step of the first order has been done, and skips the goals that are now met.

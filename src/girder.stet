@@ -63,6 +63,8 @@ pub fn Motion.turned(self, heading: Heading) -> Heading {
   }
 }
 
+pub fn Girder.fits_at(self, middle: Square) -> Bool { @after(:slide_to(middle)) is not none }
+
 // Returns none if the girder would leave the site.
 pub fn Girder.after(self, motion: Motion) -> Girder? {
   middle = if motion is :slide_to(square) { square } else { @middle }

@@ -57,8 +57,9 @@ fn trolleyed(mast: Square, hook: Square, outward: Int) -> Square {
 }
 
 // The next square on the way to `target`. It swings on the smaller of the two rings, and the
-// shorter way around. It doesn't steer around anything.
-pub fn toward(mast: Square, hook: Square, target: Square) -> Square {
+// shorter way around. It doesn't steer around anything. `fits` says whether the load would be on
+// the map with its hook at a square.
+pub fn toward(mast: Square, hook: Square, target: Square, fits: fn(Square) -> Bool) -> Square {
   claim hook.distance_to(result) == 1
 
   ring = mast.distance_to(hook)
@@ -66,7 +67,12 @@ pub fn toward(mast: Square, hook: Square, target: Square) -> Square {
 
   var turnoff = target
   while mast.distance_to(turnoff) > ring { turnoff = retracted(mast, turnoff) }
-  if hook == turnoff { return extended(mast, hook) }
+  if hook == turnoff {
+    // From a ring's corner, extending is diagonal and can pass a target that's the next square. If
+    // that would take the load off the map, it goes straight there.
+    outward = extended(mast, hook)
+    return if hook.distance_to(target) == 1 and not fits(outward) { target } else { outward }
+  }
 
   var halfway_around = hook
   for _ in 0..4 * ring {
