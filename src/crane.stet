@@ -133,10 +133,13 @@ pub fn Crane.work(edit self, edit site: Site, idle: [Bool]) -> Report? {
 
   if @orders.is_empty() { return none }
 
-  // Cues are looked at only here, at the start of the crane's turn.
-  @skip_met_orders(site, idle)
+  @skip_met_orders(site, idle, :start_of_turn)
   order = @orders.first() else return :finished
-  if order is :wait_for(_) { none } else { @advance(edit site) }
+  if order is :wait_for(_) { return none }
+
+  report = @advance(edit site)
+  @skip_met_orders(site, idle, :end_of_turn)
+  if report is none and @orders.is_empty() { :finished } else { report }
 }
 
 // Whether there's nothing left to do for this order.
@@ -151,12 +154,22 @@ spec fn is_satisfied(order: Order, load: Int, site: Site, idle: [Bool]) -> Bool 
   }
 }
 
-fn Crane.skip_met_orders(edit self, site: Site, idle: [Bool]) {
-  spec next = (old @orders).find_where(order => not is_satisfied(order, old @load, site, idle))
+type Stage = start_of_turn | end_of_turn
+
+// At the end of a turn, a cue is left even if it's met. The sleepers and the other cranes move
+// before the next order could start, so by then it may not be. A `to` or a `level` stays met.
+fn Crane.skip_met_orders(edit self, site: Site, idle: [Bool], stage: Stage) {
+  spec next = (old @orders).find_where(order => {
+    not is_satisfied(order, old @load, site, idle)
+      or (stage is :end_of_turn and order is :wait_for(_))
+  })
 
   claim if next is some(at) { @orders == (old @orders)[at..] } else { @orders.is_empty() }
 
-  while @orders.first() is some(order) and @is_met(order, site, idle) { _ = @orders.remove(0) }
+  while @orders.first() is some(order) and @is_met(order, site, idle) {
+    if stage is :end_of_turn and order is :wait_for(_) { return }
+    _ = @orders.remove(0)
+  }
 }
 
 fn Crane.is_met(self, order: Order, site: Site, idle: [Bool]) -> Bool {
@@ -166,20 +179,20 @@ fn Crane.is_met(self, order: Order, site: Site, idle: [Bool]) -> Bool {
     :wait_for(:rider) => site.has_rider(@load)
     :wait_for(:clear) => not site.has_rider(@load)
     :wait_for(:crane(cab)) => idle[Int(cab)]
-    else => is_reached(order, site.girders[@load])
+    :hook_to(square) => site.girders[@load].middle == square
+    :hoist_to(level) => site.girders[@load].level == level
+    :repeat(_, _) | :wait(_) | :drop => false
   }
 }
 
-// Spends one tick on the first order.
+// Spends one tick on the first order, and reports if the load is stopped or lands hard.
 fn Crane.advance(edit self, edit site: Site) -> Report? {
   // The tick is never wasted.
   claim (old @orders)[0] is :wait_for(_) or self != old self or site != old site
 
-  order = @orders[0]
-  if order is :drop { return @drop(edit site) }
-
-  if @next_motion(order, site.girders[@load]) is some(motion) {
-    if motion is :up | :down and @winding < ticks_per_level - 1 {
+  is_drop = @orders[0] is :drop
+  if @next_motion(@orders[0], site.girders[@load]) is some(motion) {
+    if motion is :up | :down and not is_drop and @winding < ticks_per_level - 1 {
       @winding += 1
       return none
     }
@@ -190,22 +203,16 @@ fn Crane.advance(edit self, edit site: Site) -> Report? {
     }
   }
 
-  @count_off(site.girders[@load])
-  if @orders.is_empty() { :finished } else { none }
+  @count_off()
+  if is_drop { :landed_hard(@finish_drop(edit site)) } else { none }
 }
 
-// Lets the load fall until it docks or something is right beneath it. That takes just one tick, but
-// the further it falls, the further the noise carries.
-fn Crane.drop(edit self, edit site: Site) -> Report {
-  if site.move_load(@load, :down) is some(obstacle) {
-    @stop()
-    return :stopped(obstacle)
-  }
-
+// Lets a load that has dropped one level fall on, until it docks or something is right beneath it.
+// That takes no more time, but the further it falls, the further the noise carries.
+fn Crane.finish_drop(self, edit site: Site) -> Noise {
   var levels = 1
   while not site.is_docked(@load) and site.move_load(@load, :down) is none { levels += 1 }
-  @count_off(site.girders[@load])
-  :landed_hard(Noise { square: site.girders[@load].middle, range: 2 + 2 * levels })
+  Noise { square: site.girders[@load].middle, range: 2 + 2 * levels }
 }
 
 fn Crane.move(self, edit site: Site, motion: Motion) -> Obstacle? {
@@ -226,13 +233,13 @@ fn Crane.next_motion(self, order: Order, load: Girder) -> Motion? {
     :repeat(:turn_right, _) => :turn_right
     :hook_to(square) => :slide_to(jib.toward(@mast, hook, square, next => load.fits_at(next)))
     :hoist_to(level) => if level > load.level { :up } else { :down }
-    :drop => :down
+    :drop => :down  // This is its first level, where it may be stopped like any other move.
     :wait(_) | :wait_for(_) => none
   }
 }
 
-// Records that one step of the first order has been done, and skips the goals that are now met.
-fn Crane.count_off(edit self, load: Girder) {
+// Records that one step of the first order has been done. A `to` or a `level` stays until it's met.
+fn Crane.count_off(edit self) {
   @winding = 0
   match @orders[0] {
     :repeat(_, 1) | :wait(1) | :drop => _ = @orders.remove(0)
@@ -240,10 +247,4 @@ fn Crane.count_off(edit self, load: Girder) {
     :wait(count) => @orders[0] = :wait(count - 1)
     :wait_for(_) | :hook_to(_) | :hoist_to(_) => {}
   }
-
-  while @orders.first() is some(order) and is_reached(order, load) { _ = @orders.remove(0) }
-}
-
-fn is_reached(order: Order, load: Girder) -> Bool {
-  order == :hook_to(load.middle) or order == :hoist_to(load.level)
 }
