@@ -58,11 +58,13 @@ pub fn Cabs.leave(edit self, name: Str) {
   @operators.retain((_, operator) => operator.name != name)
 }
 
-// Returns the crane that this player may drive, and notes that they're at work.
-pub fn Cabs.take_controls(edit self, name: Str, now: Size) -> Cab? {
-  claim if result is some(cab) { (old self).operators.get(cab)?.name == name }
+// Restarts the time until this player dozes off, if they're in a cab.
+pub fn Cabs.note_activity(edit self, name: Str, now: Size) {
+  claim every cab: Cab {
+    sitting = (old self).operators.get(cab)
+    @operators.get(cab)
+      == if sitting?.name == name { Operator { name, last_active: now } } else { sitting }
+  }
 
-  cab = try @cab_of(name)
-  @operators[cab] = Operator { name, last_active: now }
-  cab
+  if @cab_of(name) is some(cab) { @operators[cab] = Operator { name, last_active: now } }
 }

@@ -2,11 +2,12 @@ test "a cab is its operator's until they've dozed off" {
   var cabs = Cabs()
   expect cabs.enter("ann", :a, 0)
   expect not cabs.enter("bob", :a, 119)
-  expect cabs.take_controls("bob", 119) is none
-  expect cabs.take_controls("ann", 119) == :a
+  for name in ["bob", "ann"] { cabs.note_activity(name, 119) }
+  expect (cabs.cab_of("ann"), cabs.cab_of("bob")) == (:a, none)
   expect not cabs.enter("bob", :a, 238)
   expect cabs.enter("bob", :a, 239)
-  expect cabs.take_controls("ann", 239) is none
+  cabs.note_activity("ann", 239)
+  expect (cabs.cab_of("ann"), cabs.cab_of("bob")) == (none, :a)
 }
 
 test "moving to another cab frees the first" {

@@ -210,8 +210,7 @@ fn Game.climb_down(edit self, edit tx: Tx, name: Str) fails Refusal {
 }
 
 fn Game.drive(edit self, edit tx: Tx, name: Str, plan: Plan) fails Refusal {
-  cab = @cabs.take_controls(name, @ticks)
-    else fail Refusal { reason: "Take a crane first, as in: crane a" }
+  cab = @cabs.cab_of(name) else fail Refusal { reason: "Take a crane first, as in: crane a" }
   @give_orders(edit tx, name, cab, plan)
 }
 
@@ -221,23 +220,33 @@ fn Game.go(edit self, edit tx: Tx, name: Str) fails Refusal {
   if not @cabs.is_open_to(name, cab, @ticks) { fail in_use(cab) }
   @give_orders(edit tx, name, cab, plan)
   @trials.remove(name)
-  _ = @cabs.take_controls(name, @ticks)  // They're at work in their own cab, if they have one.
 }
 
-// Everyone is told where the crane is going and what that spoils. The player sees the other walks.
 fn Game.give_orders(edit self, edit tx: Tx, name: Str, cab: Cab, plan: Plan) fails Refusal {
-  planned = with_plan(@night, cab, plan)
-  answer = reply.of(@night, planned, cab)
-  @night = planned
-  @crew.tell_everyone(edit tx, "* {name}: {answer.news}")
-  for walk in answer.walks { @crew.tell(edit tx, name, walk) }
+  @night = @answer_plan(edit tx, name, cab, plan, :given)
+  @cabs.note_activity(name, @ticks)
 }
 
 fn Game.try_out(edit self, edit tx: Tx, name: Str, cab: Cab, plan: Plan) fails Refusal {
-  answer = reply.of(@night, with_plan(@night, cab, plan), cab)
+  _ = @answer_plan(edit tx, name, cab, plan, :tried)
   @trials.put(name, Trial { cab, plan })
-  @crew.tell(edit tx, name, "If so, {answer.news}")
+}
+
+type PlanUse = given | tried
+
+// Says what a plan would do, and returns the night that it would make. The news goes to everyone,
+// unless the plan is only tried. Just the player sees the other walks.
+fn Game.answer_plan(edit self, edit tx: Tx, name: Str, cab: Cab, plan: Plan, use: PlanUse) -> Night
+    fails Refusal {
+  planned = with_plan(@night, cab, plan)
+  answer = reply.of(@night, planned, cab)
+  match use {
+    :given => @crew.tell_everyone(edit tx, "* {name}: {answer.news}")
+    :tried => @crew.tell(edit tx, name, "If so, {answer.news}")
+  }
+
   for walk in answer.walks { @crew.tell(edit tx, name, walk) }
+  planned
 }
 
 fn with_plan(take tonight: Night, cab: Cab, plan: Plan) -> Night fails Refusal {

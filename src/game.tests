@@ -146,7 +146,7 @@ test "a go is answered just as its line would be in that crane now" (seed: u32, 
         expect (answer, game.crew.take_outbox("bystander").text, game.night) == expected
         if not answer.starts_with("? ") {
           tried.swap_remove(name)
-          _ = seats.take_controls(name, game.ticks)
+          seats.note_activity(name, game.ticks)
         }
 
         expect game.cabs == seats
