@@ -5,7 +5,7 @@ import ./layout { Cab, Door }
 import ./night { Event, Fate, Night }
 import ./space { Heading, Square }
 
-pub const warning_ticks = 9  // how long before a fall everyone is warned
+const warning_ticks = 9  // how long before a fall everyone is warned
 
 // Where a sleeper stands after a step, and which way they then face.
 pub data Footstep { square: Square, heading: Heading }
@@ -47,6 +47,11 @@ pub fn Forecast.lift(self, cab: Cab) -> Lift { @lifts[Int(cab)] }
 // The walks that a crane's operator is shown, soonest to end first.
 pub fn Forecast.walks_for(self, cab: Cab) -> List<Walk> {
   (@walks + @later_walks.filter(walk => walk.busy_rides.has(cab))).sorted_by(walk => walk.ticks)
+}
+
+// The falls that have come within the warning time at just this tick.
+pub fn Forecast.falls_to_warn_of(self) -> List<Walk> {
+  @walks.filter(walk => walk.fate is :fell and walk.ticks == warning_ticks)
 }
 
 // The walks that new orders have spoiled, soonest to end first. A later sleeper counts only if they

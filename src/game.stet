@@ -5,10 +5,10 @@ import ./board
 import ./cabs { Cabs, Operator }
 import ./command { Command, Plan, Refusal }
 import ./crew { Crew }
-import ./forecast
+import ./forecast { Forecast }
 import ./layout { Cab }
 import ./map
-import ./night { Gap, Night }
+import ./night { Event, Gap, Night }
 import ./reply
 import ./words
 
@@ -271,30 +271,25 @@ pub fn Game.tick(edit self, edit tx: Tx) {
   if @cabs.operators.is_empty() { return }
 
   @ticks += 1
-  for event in @night.tick() {
-    @crew.tell_everyone(edit tx, "* {words.event(@night, event)}")
-  }
-
+  events = @night.tick()
+  @tell_news(edit tx, events)
   if @night.is_over() { @begin_next_night(edit tx) }
 
   outlook = forecast.of(@night)
-  if @night.is_time_to_step() {
-    for name in @crew.watcher_names() {
-      @crew.tell(edit tx, name, board.draw(@night, outlook, @cabs, name))
-    }
-  }
-
-  for walk in outlook.walks {
-    if walk.fate is :fell and walk.ticks == forecast.warning_ticks {
-      @crew.tell_everyone(edit tx, "! {words.walk(@night, walk)}")
-    }
-  }
+  if @night.is_time_to_step() { @show_watchers(edit tx, outlook) }
+  @warn_of_falls(edit tx, outlook)
 }
 
 // A claim can't call Night.tick itself, since that edits the night.
 fn ticked(take tonight: Night) -> Night {
   _ = tonight.tick()
   tonight
+}
+
+fn Game.tell_news(edit self, edit tx: Tx, events: [Event]) {
+  for event in events {
+    @crew.tell_everyone(edit tx, "* {words.event(@night, event)}")
+  }
 }
 
 fn Game.begin_next_night(edit self, edit tx: Tx) {
@@ -306,4 +301,16 @@ fn Game.begin_next_night(edit self, edit tx: Tx) {
     edit tx,
     "* The day shift has parked the cranes. Night {@night_number} brings a sleeper every {@gap}s.",
   )
+}
+
+fn Game.show_watchers(edit self, edit tx: Tx, outlook: Forecast) {
+  for name in @crew.watcher_names() {
+    @crew.tell(edit tx, name, board.draw(@night, outlook, @cabs, name))
+  }
+}
+
+fn Game.warn_of_falls(edit self, edit tx: Tx, outlook: Forecast) {
+  for walk in outlook.falls_to_warn_of() {
+    @crew.tell_everyone(edit tx, "! {words.walk(@night, walk)}")
+  }
 }
