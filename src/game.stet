@@ -4,6 +4,7 @@ import shared_state { SharedState, Table, Tx, Visitor }
 import ./board
 import ./cabs { Cabs, Operator }
 import ./command { Command, Plan, Refusal }
+import ./crane { Order }
 import ./crew { Crew }
 import ./forecast { Forecast }
 import ./layout { Cab }
@@ -11,6 +12,8 @@ import ./map
 import ./night { Event, Gap, Night }
 import ./reply
 import ./words
+
+part game_spec
 
 pub shared port Shared = SharedState<Game>
 
@@ -71,95 +74,62 @@ pub fn Game.leave(edit self, edit tx: Tx, name: Str) {
   @crew.tell_everyone(edit tx, "* {name} clocks out.")
 }
 
+// The spec functions that these claims use are in game_spec.stet.
 pub fn Game.run(edit self, edit tx: Tx, name: Str, request: Command) fails Refusal {
-  spec seated = (old @cabs).operators
-  spec tried = (old @trials).get(name)
+  spec was = old self
+  spec tried = was.trials.get(name)
 
-  // Whatever others type, an operator keeps their cab for 120 seconds after their last order.
-  claim every cab, operator in seated {
-    if operator.name != name and @ticks < operator.last_active + 120 {
-      @cabs.operators.get(cab) == operator
+  // Cabs. Whatever others type, an operator who's at work keeps their cab and their crane's orders.
+  claim every cab: Cab {
+    if was.is_worked_by_another(name, cab) {
+      @cabs.operators.get(cab) == was.cabs.operators.get(cab)
+        and @night.cranes[Int(cab)] == was.night.cranes[Int(cab)]
     }
   }
 
-  // Nor can anyone else change their crane's orders in that time.
+  // Any other cab goes to whoever asks, and no seat changes but as the command says.
+  claim if request is :enter(cab) and not was.is_worked_by_another(name, cab) { succeeds }
   claim every cab: Cab {
-    if (old self).is_worked_by_another(name, cab) {
-      @night.cranes[Int(cab)] == (old @night).cranes[Int(cab)]
-    }
-  }
-
-  // Those seconds start again on climbing in and at each order or `go`, and at nothing else.
-  claim every cab: Cab {
-    is_mine = seated.get(cab)?.name == name
-    at_work = Operator { name, last_active: @ticks }
     if succeeds {
-      @cabs.operators.get(cab) == match request {
-        :enter(wanted) if wanted == cab => at_work
-        :drive(_) | :go if is_mine => at_work
-        :enter(_) | :climb_down if is_mine => none
-        else => seated.get(cab)
-      }
+      @cabs.operators.get(cab) == was.operator_after(name, request, cab)
     }
   }
 
-  // Once they're up, or if the cab is empty, it goes to whoever asks.
-  claim if request is :enter(cab)
-      and not (seated.get(cab) is some(operator) and @ticks < operator.last_active + 120) {
-    succeeds
-  }
-
-  // A command changes nothing in the night but the cranes' orders.
-  claim @night.is_same_but_for_cranes(old @night)
-
-  // A player's valid orders go to the crane that they sit in, and a `go` gives their trial's to the
-  // crane that it named. No command touches any other.
+  // Orders. A command changes nothing in the night but the orders of the crane that it's for, and
+  // valid ones are never refused.
+  claim @night.is_same_but_for_cranes(was.night)
   claim every cab: Cab {
-    (was, crane) = ((old @night).cranes[Int(cab)], @night.cranes[Int(cab)])
-    given: Plan? = match request {
-      :drive(plan) if seated.get(cab)?.name == name => plan
-      :go if tried?.cab == cab and not (old self).is_worked_by_another(name, cab) => tried?.plan
-      else => none
-    }
-
-    if given is some(plan) {
-      wanted = if plan.stops_first { plan.orders } else { was.orders + plan.orders }
-      if succeeds {
-        crane.orders == wanted
-      } else {
-        wanted.size > 32 or not was.reaches(plan.orders) or (old @night).has_circle_if(cab, wanted)
-      }
-    } else {
-      crane == was
+    match was.plan_given(name, request, cab) {
+      none => @night.cranes[Int(cab)] == was.night.cranes[Int(cab)]
+      some(plan) if succeeds => @night.cranes[Int(cab)].orders == was.orders_after(cab, plan)
+      some(plan) => was.is_bad_plan(cab, plan)
     }
   }
 
-  // A `go` needs a trial, on a crane that nobody else is working. If it's refused, nothing changes.
-  claim if request is :go {
-    if succeeds {
-      tried is some(trial) and not (old self).is_worked_by_another(name, trial.cab)
-    } else {
-      identical(self, old self)
-    }
-  }
-
-  // A player's latest accepted trial is kept until a `go` uses it, and nobody else's is touched.
+  // Trials. A player's latest accepted one is kept until a `go` uses it, and nobody else's changes.
   claim match request {
     :trial(cab, plan) if succeeds => @trials.get(name) == Trial { cab, plan }
     :go if succeeds => @trials.get(name) is none
     else => @trials.get(name) == tried
   }
 
-  claim every other: Text {
-    other == name or @trials.get(other) == (old @trials).get(other)
-  }
+  claim every other: Text { other == name or @trials.get(other) == was.trials.get(other) }
 
   // A trial changes nothing else in the game, and nobody else hears of it.
   claim if request is :trial(_, _) {
-    identical(self, Game { ..old self, crew: @crew, trials: @trials })
+    identical(self, Game { ..was, crew: @crew, trials: @trials })
   }
 
   claim before Crew.tell(_, _, hearer, _) { request is not :trial(_, _) or hearer == name }
+
+  // Go. It needs a trial, on a crane that nobody else is working. If it's refused, nothing changes.
+  claim if request is :go {
+    if succeeds {
+      tried is some(trial) and not was.is_worked_by_another(name, trial.cab)
+    } else {
+      identical(self, was)
+    }
+  }
 
   match request {
     :help => @crew.tell(edit tx, name, "{command.help}\n\n{map.legend}")
@@ -173,12 +143,6 @@ pub fn Game.run(edit self, edit tx: Tx, name: Str, request: Command) fails Refus
     :say(message) => @crew.tell_everyone(edit tx, "<{name}> {message}")
     :quit => @crew.say_goodbye(edit tx, name)
   }
-}
-
-spec fn Game.is_worked_by_another(self, name: Str, cab: Cab) -> Bool {
-  @cabs.operators.get(cab) is some(operator)
-    and operator.name != name
-    and @ticks < operator.last_active + 120
 }
 
 fn Game.look(edit self, edit tx: Tx, name: Str) {
