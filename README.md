@@ -1,61 +1,90 @@
 # Don't Wake the Sleepwalker
 
-Sleepwalkers wander onto an unfinished skyscraper all night. You and your friends work three tower cranes, and swing girders under their feet just in time to get them to bed. A net catches the rest. It's a TCP server, and any line-by-line client can play.
+This is a game for a few friends, played by typing. Sleepwalkers wander onto an unfinished skyscraper all night. You work three tower cranes, and swing girders under their feet just in time to get them to bed. A net catches the rest. The program is the game's TCP server, and any line-by-line client can play.
+
+## Running a server
+Build the server and start it:
 
     stet build
-    tmp/main --listen 127.0.0.1:9000
+    tmp/main --listen 127.0.0.1:9000 --seed 1
+
+Each player then connects from another terminal, and has a minute to type a name:
+
     nc 127.0.0.1 9000
 
-`--tick 2s` makes each game second last two real ones, and `--seed 1` fixes which doors the sleepers take. Nothing is saved.
+`--seed 1` fixes which doors the sleepers take, so that you see what's shown below. Leave it out to get other doors each time. Add `--tick 2s` to make each game second last two real ones. Nothing is saved when the server stops.
 
 The server is for a friendly crew. It has no passwords and no limit for each address, so one person could take every place, flood the crew from them, or hold every cab.
 
 ## Your first sleeper
-Give your name, and you'll see the site from above. Each girder shows its level. Mo is about to walk along row 3 and off the `!`:
+Give the name `ann`, and you'll see the whole site from above:
 
-        a  b  c  d  e  f  g  h  i  j  k  l
-     3 =3>=3>=3>=3>=3! .  .  . =3==3==3=z3z
-     4  .  .  . ### .  .  .  .  .  .  .  .
-     5  .  .  .  . -5-(A)-5- .  .  . -5-(B)
+        a  b  c  d  e  f  g  h  i  j  k  l  m  n  o  p  q  r  s  t  u  v  w
+     1
+     2  .  .  .  .  .  .  .  .  .  .  .  .  .  .  .  .  .  .  .  .  .  .  .
+     3 =3>=3>=3>=3>=3! .  .  . =3==3==3=z3z=3==3==3= .  .  . =5==5==5==5==5=
+     4  .  .  . ### .  .  .  .  .  .  .  .  .  .  .  .  .  .  .  .  .  .  .
+     5  .  .  .  . -5-(A)-5- .  .  . -5-(B)-5- .  .  .  .  .  .  .  .  .  .
+     6  .  .  .  .        .  .  .  .  .     .  . |3| .  .        .  .  .  .
+     7  . z4z .  .    [A] .  .  . z2z . [B] .  . |3| .  . [C]    .  . ### .
+     8  .  .  .  .        .  .  . |2| .     .  . |3| .  .        .  .  .  .
+     9  .  .  . |4| .  .  .  .  . |2| .  .  .  .  .  . -5-(C)-5- .  .  .  .
+    10  .  .  . |4| .  .  .  .  . |2| .  .  .  .  .  .  .  .  .  .  .  .  .
+    11  .  .  . |4| .  .  .  . ###=2==2==2= .  .  .  .  .  . =2==2==2==2==2=
+    12  .  .  . |4| .  .  .  .  .  .  .  .  .  .  .  .  .  .  .  .  .  .  .
+    13          |4|
 
-Climb into crane A, and put its girder in the gap. The reply tells you at once whether that will work:
+Each girder shows its level, and `-5-(A)-5-` is the one that hangs from crane A. The first sleeper, Mo, will walk along row 3 and fall at the `!`, short of the bed at `z3z`.
 
-    crane a
-    * ann takes crane A.
-    to g3, level 3
+Time stands still until someone climbs into a crane's cab, so there's no hurry. In these examples, you type what follows the `>`. First try putting crane A's girder in the gap. A trial only tells you what would happen:
+
+    > try a to g3, level 3
+    If so, crane A will be at g3 level 3 east-west in 9s.
+      Mo, due at a3 level 3 in 15s: boards A in 30s, reaches the bed at l3 in 48s
+
+That gets Mo to bed, so type `go`, which gives the crane the orders that you just tried:
+
+    > go
     * ann: crane A will be at g3 level 3 east-west in 9s.
       Mo, due at a3 level 3 in 15s: boards A in 30s, reaches the bed at l3 in 48s
 
+Now climb into a cab to start the clock, and watch for 48 seconds:
+
+    > crane a
+    * ann takes crane A.
+    * Crane A is still, at g3 level 3 east-west.
+    * Mo drifts out of the north-west door at a3, on level 3.
+    * Mo steps onto A's girder.
+    * Mo curls up in the bed at l3. Zzz.
+
+While you're in a cab, you can give that crane orders directly, as in `raise 2`.
+
 ## Your first ride
-The other three doors need more than a bridge. On a fresh server with `--seed 1`, Otto comes out at w3 on level 5, and his bed is two levels down. So crane C has to meet him, wait until he's aboard, and lower him. The cue `wait rider` does the timing for you.
+The other three doors need more than a bridge. Otto comes out at w3 on level 5, and his bed is two levels down. So crane C has to meet him, wait until he's aboard, and lower him. The cue `wait rider` does the timing for you.
 
-Try the plan before you take a cab, while time stands still. A trial changes nothing, and only you see it:
+Stop the server with Ctrl-C, start it again, and connect as before. Then give crane C its orders:
 
-    try c to q3, wait rider, lower 2
+    > try c to q3, wait rider, lower 2
     If so, crane C will be at q3 level 3 east-west in 132s.
       Mo, due at a3 level 3 in 15s: FALLS off e3 in 30s
       Otto, due at w3 level 5 in 111s: boards C in 126s, reaches the bed at l3 in 144s
-
-That gets Otto to bed, so type `go`, which gives crane C the orders that you just tried:
-
-    go
+    > go
     * ann: crane C will be at q3 level 3 east-west in 132s.
       Mo, due at a3 level 3 in 15s: FALLS off e3 in 30s
       Otto, due at w3 level 5 in 111s: boards C in 126s, reaches the bed at l3 in 144s
 
-You're still in no cab, so time still stands still. Take crane A, which starts the clock, and bridge Mo's gap. Crane C will see to Otto without you. A minute later, Enter shows what C has left to do:
+Bridge Mo's gap and take a cab, as you did before. Crane C will see to Otto without you, and after 144 seconds you'll be told:
 
-      will be at q3 level 3 east-west in 72s
-      orders: wait rider, lower 2
+    * Otto curls up in the bed at l3. Zzz.
 
 For the last two doors, try two cranes' girders end to end, and a turn with the rider aboard.
 
 ## How to play
 - A sleeper steps straight ahead every 3 seconds, even while riding, and turns right at a bump. They cross between girders only where two ends meet on one level.
-- A crane's orders queue up: `swing left 2`, `extend`, `retract`, `raise`, `lower 2`, `turn right`, `to g3`, `level 3`, `wait 5` and `drop`. `stop` forgets them.
+- A crane's orders queue up. You can give it orders such as `swing left 2`, `extend`, `retract`, `raise`, `lower 2`, `turn right`, `to g3`, `level 3`, `wait 5` and `drop`, with commas between them. `stop` makes it forget them.
 - A load has to stay on the map. `to` doesn't steer, so a swing that would take the load off the map stops at "its limit", even if the goal is free. Crane A's `to b12, to b2` stops at b12, but `to b12, retract, to b2` gets there.
 - A cue holds back the orders behind it: `wait rider` until a sleeper is on your girder, `wait clear` until nobody is, and `wait crane b` until B has no orders left. Cranes can't wait for each other in a circle.
-- `try a to g3, level 3` shows the reply that crane A's operator would get for those orders. Anyone can try any crane.
+- `try a to g3, level 3` shows the reply that crane A's operator would get for those orders. Anyone can try any crane, and nobody else sees the trial.
 - `go` gives the orders of your latest trial to the crane that it named, once. It works from any cab or none, and leaves you where you are. It's refused while someone else is working that crane.
 - If your orders change another crane's forecast, they still stand, and everyone is told: `! That changes crane C: it will STOP short of…`
 - Everyone is also warned of each sleeper who was going to reach a bed and now isn't, or who now falls within 9 seconds and wasn't going to fall that soon: `! Otto, due at w3 level 5 in 111s: FALLS off s3 in 126s`. That covers those who are out, the next to come, and each later one who was to board a crane while it had orders. The orders still stand, and a trial shows you the same warnings.
@@ -66,52 +95,29 @@ For the last two doors, try two cranes' girders end to end, and a turn with the 
 NOTES.md has the finer rules.
 
 ## What's proved, and what's only tested
-Proved, of the site:
-- No girder or cable is ever inside another girder, a column, a mast or a bed. Every sleeper stands on a girder, and is never inside any of those four or on the same spot as another sleeper.
-- A load moves only if the space that it, its cable and its riders sweep is free. Otherwise nothing moves.
-- At each step, a sleeper walks one square straight ahead, turns right because something is in the way, gets into a bed or falls. They fall only if no girder or bed is ahead on their own level.
-- A sleeper walks ahead exactly when there's room, and either their own girder goes on or its end meets the end of another on the same level.
-- When a load moves, its riders keep their spots on it and turn with it. No other girder or sleeper moves.
+The compiler proves these for every input:
+- **Nothing collides.** No girder, cable or sleeper is ever inside a girder, a column, a mast or a bed, and no two sleepers share a spot. A load moves only if its whole way is free, and takes just its own riders along.
+- **Sleepers keep their habits.** Each stands on a girder, and steps once every third second, straight ahead. They turn right only at a bump, cross only where two ends meet on one level, and fall only if no girder or bed is ahead.
+- **Everyone is counted once,** as walking, in bed or in the net, and dawn leaves nobody out. Until then, the next who's due stays in only if every doorway is blocked.
+- **Cranes take turns,** from A to C. A hook goes sideways by one square a second at most, within its reach. A blocked crane moves nothing and forgets its orders.
+- **Cues hold orders back** just until they're met as a turn starts, and cranes never wait in a circle. A `to` or `level` that's met never takes a turn from another order.
+- **A bang reaches just those in its range.** It wakes the restless, and makes the others restless for 30 seconds. A fall of two levels or more always bangs.
+- **Your cab is yours** while you stay connected, for 120 game seconds after you climb in or give an order. Nobody else can take it or give its crane orders until then, though they can still block it with another crane.
+- **Your orders go to the crane that you sit in,** and are refused only if they're too many, are out of reach or would make a circle. Only a tick makes time pass, and only while someone is in a cab.
+- **A trial is private,** and changes only what your own `go` will give. `go` gives just your latest accepted trial, once, to the crane that it named, unless someone else is working the crane or its orders would be refused there.
+- **No lost bed is missed.** Given the forecasts from before and after a line, each covered sleeper who loses their bed is picked for a warning, and nobody who'll reach one is.
+- **Chat isn't amplified.** The text of a `say` is never longer than the line that was typed.
 
-Proved, of each second of a night:
-- Each crane works once, from A to C. Its hook goes sideways by one square at most, and only to a square in its reach. A crane with no orders moves nothing. Nor does one that's blocked, which forgets all its orders.
-- A crane gets past a cue only if that's met as its turn starts, with the orders before it done. It then works on the next order in that same turn. At a cue that isn't met, it does nothing.
-- A `to` or `level` that's already met never uses a turn that another order could have had, and never keeps a crane busy after the order before it.
-- Cranes never wait for each other in a circle, counting every `wait crane` that's queued.
-- In every third second and in no other, each sleeper who's out takes exactly one step, after the cranes have worked.
-- Until dawn, nobody is kept indoors when they're next and due, unless every doorway is blocked.
-- A load that comes down two levels or more in one second makes a bang. A `drop` of one level bangs too, but that's only tested.
-- Every sleeper in a bang's range hears it once, and no other does. It wakes those who are restless, and makes the others restless for 30 seconds without moving or turning them.
-- Those walking, in bed and in the net add up to those who came, and nobody is out twice. A sleeper who steps off the girders is in bed if a bed was ahead on their level, and in the net if not. The score goes up by one for each sleeper who's reported in bed or in the net, and dawn leaves nobody out.
+The building's plan is checked for overlaps as each night begins.
 
-Proved, of the players:
-- Nobody sits in two cabs. While you stay connected, whatever others type and whoever comes or goes, you keep yours for 120 game seconds after you climbed in or last gave an order. After that, anyone may take it.
-- In those 120 seconds, nobody else can give your crane an order or a `stop`, even with `go`. They can still block it with another crane, and it then forgets its orders.
-- Your valid orders are queued on the crane that you sit in. They're refused only if they're too many, are out of reach or would make a circle. Only `go` can give orders to another crane. No command changes anything in the night but the cranes' orders.
-- An accepted `go` gives just the orders of your latest accepted trial, with any `stop`, to the crane that it named, and uses the trial up. It doesn't change who sits where. If you're in a cab, it restarts your 120 seconds, and it never restarts anyone else's.
-- A `go` is refused only if you have no trial, someone else is working that crane, or the orders would be refused there. It then changes nothing.
-- Your trial is kept until you make another, use it or disconnect. Nothing that anyone else does changes it, and nor does a tick or a new night.
-- A trial changes nothing in the night, the cabs or anyone's 120 seconds, and nobody else is told of it.
-- Given the forecasts from before and after a line, each covered sleeper who had a bed in the first and ends anywhere else in the second is picked for a warning. Nobody who'll reach a bed is. Making the forecasts and telling everyone are only tested, and so is the warning of a fall within 9 seconds.
-- The text of a `say`, not counting the name in front, is never longer than the line that was typed.
-- Each tick of the clock moves the night, and everyone's 120 seconds, on by one second, unless every cab is empty. Nothing else makes time pass.
-
-Checked as it runs: that the building's plan has nothing inside anything else, as each night begins.
-
-Only tested:
-- That nothing panics or loops forever. The proofs cover the calls that return, and a panic in a tick would end the server.
-- That a flood of chat doesn't disconnect you, as long as you read as fast as it comes. A full site's chat can send about 250 KB a second. Measured by hand, its trials and `go`s can send about twice that.
-- The shapes of sweeps, and how distances and turns are measured. These are compared with a separate model made of cubes.
-- The cranes' timing and routes, where a drop ends, when sleepers are due, which door they take, and who steps first. Whole nights, with crowds out and all three cranes at work, are compared with a separate model at every second.
-- That the projected footsteps come true. They're compared with the real night and with that model.
-- That a trial gets just the reply or refusal that its orders would. The two are compared all through random nights.
-- That a `go` gets just the reply or refusal that its orders would get in that crane, and that everyone else hears the same. Those are compared through random play too.
-- What a reply foretells: how a crane ends, its bang, its later riders, and the warnings about other cranes and about sleepers.
-- That a line is read as the right command and run under its sender's name, that a refused one changes nothing, that a trial is forgotten however its connection ends, and that ticks come as often as `--tick` says.
-- That every line is paced, however its connection ends.
-- The pace of later nights, the map, the messages and the connections, including their limits, races between players and a full site of 256.
+These are only tested:
+- **Panics and endless loops** aren't ruled out, since the proofs cover the calls that return. A panic in a tick would end the server.
+- **Movement and timing** are compared with separate models, through whole nights. That covers the shapes of sweeps, distances, routes, where a drop ends, the bang of a one-level drop, when and where sleepers come out, and who steps first.
+- **Forecasts and warnings** are compared with what then happens. That covers making the forecasts, telling everyone, and the warning of a fall within 9 seconds. Tests also check that a trial or a `go` gets the reply that its orders would.
+- **Commands and connections** are tested by playing the server. That covers reading each line as the right command from the right player, and that a refused one changes nothing. It also covers pacing, limits, races, hang-ups, the clock, later nights, the map and a full site of 256.
+- **A flood of chat** doesn't disconnect you, as long as you read as fast as it comes. A full site's chat can send about 250 KB a second. Measured by hand, its trials and `go`s can send about twice that.
 
 ## The code
-The rules use no ports. They build up from `space`, `girder` and `site` through `jib`, `crane` and `layout` to `night` and `forecast`. `map`, `words`, `board` and `reply` show them, `command` reads what players type, and `game` joins those to `cabs` and `crew`. `talk` handles one connection.
+The rules use no ports. They build up from `space`, `girder` and `site` through `jib`, `crane` and `layout` to `night` and `forecast`. `map`, `words`, `board` and `reply` show them, `command` reads what players type, and `game` joins those to `cabs` and `crew`. `talk` handles one connection, and `pace` gives each of its lines a pause.
 
-The two models are in `model.tests` and `night_model.tests`. They repeat the building's plan and the rules' numbers on purpose, as some claims do, so a change to a rule has to be made there too.
+`stet prove` proves the claims, and `stet test --scripts` runs the tests. A module's tests are beside it, and those that play the whole server are in `src/scenes/`, by subject. The two models are in `model.tests` and `night_model.tests`. They repeat the building's plan and the rules' numbers on purpose, as some claims do, so a change to a rule has to be made there too.

@@ -37,7 +37,7 @@ fn play_on_a_full_site(port: net.Port) {
   // Everyone sends the longest line that's allowed, at once, and nobody is dropped for it.
   for watcher in watchers { watcher.add("say {"z".repeat(396)}\n".bytes) }
 
-  // She plays the README's example.
+  // She bridges the first gap.
   player.add("crane a\nto g3, level 3\n".bytes)
   _ = read_until(player, "Mo curls up in the bed at l3.")
   for watcher in watchers { _ = read_until(watcher, "Mo curls up in the bed at l3.") }
